@@ -1,0 +1,67 @@
+// What a flashing lamp does to one painted band. It's all whole numbers, so a standstill is exact.
+//
+// A *repeat* is the arc from one motif to the next. A band of `count` motifs, on a wheel that makes
+// `speed` turns a second, advances count × speed ÷ rate repeats between two flashes.
+
+pub const max_count = 16
+
+// Motifs in a band.
+pub type Count = Int where 1 <= it <= max_count
+
+// Turns of the wheel a second.
+pub type Speed = Int where 1 <= it <= 200
+
+// Flashes of the lamp a second.
+pub type Rate = Int where 1 <= it <= 60
+
+// A flash's place in its burst, from 0.
+pub type Flash = u32
+
+// The eye follows a band that lands within a sixth of a repeat of where it seemed to be.
+const crawl_parts = 6
+
+// How a band looks under the lamp. `copies` is how many times each of its motifs is seen.
+pub table Look | copies: Size {
+  frozen       | 1
+  doubled      | 2
+  tripled      | 3
+  forward      | 1
+  backward     | 1
+  blurred      | 0
+}
+
+// How far past a whole number of repeats a band gets between flashes, in `rate`ths of a repeat.
+pub fn slip(count: Count, speed: Speed, rate: Rate) -> Int { count * speed % rate }
+
+pub fn look(count: Count, speed: Speed, rate: Rate) -> Look {
+  // A band freezes exactly when it advances a whole number of repeats between flashes.
+  claim (result == :frozen) == any repeats: Int { count * speed == repeats * rate }
+
+  ahead = slip(count, speed, rate)
+  behind = rate - ahead
+  if ahead == 0 { return :frozen }
+  if ahead == behind { return :doubled }
+  if 3 * min(ahead, behind) == rate { return :tripled }
+  if crawl_parts * ahead <= rate { return :forward }
+  if crawl_parts * behind <= rate { return :backward }
+  :blurred
+}
+
+// Where a flash catches a band: how far past the top its next motif is, in `rate`ths of a repeat.
+pub fn phase(count: Count, speed: Speed, rate: Rate, flash: Flash) -> Int {
+  count * speed * Int(flash) % rate
+}
+
+// The word never contradicts the picture. A band that's called frozen is in the same place at each
+// flash, no other band ever is, and one that crawls takes a short step in the direction named.
+pub proof fn looks_match_motion(count: Count, speed: Speed, rate: Rate, flash: Flash, next: Flash) {
+  require next == flash + 1
+
+  spec seen = look(count, speed, rate)
+  spec step = phase(count, speed, rate, next) - phase(count, speed, rate, flash)
+  claim (seen == :frozen) == (step == 0)
+  claim if seen == :forward { 0 < 6 * step.floor_mod(rate) <= rate }
+  claim if seen == :backward { 0 < 6 * (-step).floor_mod(rate) <= rate }
+
+  prove step == slip(count, speed, rate) or step == slip(count, speed, rate) - rate
+}
