@@ -1,0 +1,40 @@
+// A plate on the wheel, and all that one burst of the lamp tells about it.
+import ./strobe { Count, Look, Rate, Speed }
+
+pub table Motif | plural: Str {
+  moon          | "Moons"
+  tulip         | "Tulips"
+  fish          | "Fish"
+  swallow       | "Swallows"
+  blossom       | "Blossoms"
+  fan           | "Fans"
+  leaf          | "Leaves"
+  moth          | "Moths"
+}
+
+// The style that a plate is painted in. It only sets the colors.
+pub table Ware | title: Str {
+  delft        | "Delft"
+  imari        | "Imari"
+  celadon      | "Celadon"
+  rose         | "Famille rose"
+}
+
+pub data Band { motif: Motif, count: Count }
+
+// The bands are listed from the center out.
+pub data Plate { speed: Speed, bands: List<Band>, ware: Ware = :delft }
+
+// What someone can tell about one band from one burst: how it looks, and how many motifs show.
+pub data Sighting { look: Look, motifs: Int }
+
+pub fn sighting(count: Count, speed: Speed, rate: Rate) -> Sighting {
+  look = strobe.look(count, speed, rate)
+  Sighting { look, motifs: count * look.copies }
+}
+
+pub fn Plate.sighting(self, band: Int, rate: Rate) -> Sighting {
+  require 0 <= band < @bands.size
+
+  sighting(@bands[band].count, @speed, rate)
+}

@@ -1,0 +1,84 @@
+// Dealing. Chance proposes plates, and only one that the lamp can identify becomes a Puzzle.
+import random
+import ./level { Level }
+import ./plate { Band, Motif, Plate, Ware }
+import ./strobe { Count, Speed }
+
+pub type Puzzle { pub readonly level: Level, pub readonly plate: Plate }
+  claim is_fair(@level, @plate)
+
+pub fn Puzzle.of(level: Level, take plate: Plate) -> Puzzle? {
+  claim (result is not none) == is_fair(level, plate)
+
+  if is_fair(level, plate) { Puzzle { level, plate } } else { none }
+}
+
+// Some rate tells the plate's speed from each other one, and some rate lets each band be counted.
+fn is_fair(level: Level, plate: Plate) -> Bool {
+  level.slowest <= plate.speed <= level.fastest
+    and level.speeds().all(other => other == plate.speed or can_tell_from(level, plate, other))
+    and plate.bands.all(band => can_count(level, band.count, plate.speed))
+}
+
+fn can_tell_from(level: Level, plate: Plate, other: Speed) -> Bool {
+  level.rates().any(rate => plate.bands.any(band => {
+    strobe.look(band.count, plate.speed, rate) != strobe.look(band.count, other, rate)
+  }))
+}
+
+fn can_count(level: Level, count: Count, speed: Speed) -> Bool {
+  level.rates().any(rate => strobe.look(count, speed, rate) != :blurred)
+}
+
+// Nobody can fit all the evidence and still be wrong. A plate that looks like the puzzle's at every
+// rate of the lamp has its speed, and all of its counts.
+pub proof fn only_one_answer_fits(puzzle: Puzzle, rival: Plate) {
+  require puzzle.level.slowest <= rival.speed <= puzzle.level.fastest
+  require rival.bands.size == puzzle.plate.bands.size
+  require every rate in puzzle.level.rates() {
+    every band in 0..rival.bands.size {
+      rival.sighting(band, rate) == puzzle.plate.sighting(band, rate)
+    }
+  }
+
+  claim rival.speed == puzzle.plate.speed
+  claim every band in 0..rival.bands.size {
+    rival.bands[band].count == puzzle.plate.bands[band].count
+  }
+
+  // The counts come first, since each band shows at some rate.
+  prove every band in 0..rival.bands.size {
+    rival.bands[band].count == puzzle.plate.bands[band].count
+  } by {
+    prove can_count(puzzle.level, puzzle.plate.bands[band].count, puzzle.plate.speed)
+  }
+
+  prove not can_tell_from(puzzle.level, puzzle.plate, rival.speed)
+}
+
+// Nearly every plate is fair, so this seldom has to paint a second.
+pub fn deal(level: Level, seed: Int) -> Puzzle {
+  var rng = random.new(seed)
+  loop {
+    if Puzzle.of(level, paint_plate(level, edit rng)) is some(puzzle) { return puzzle }
+  }
+}
+
+fn paint_plate(level: Level, edit rng: random.Rng) -> Plate {
+  // The moon is kept for the saucer's lone mark.
+  var motifs = Motif.all.filter(motif => motif != :moon)
+  rng.shuffle(edit motifs)
+
+  var bands = List<Band>()
+  for i, (fewest, most) in level.count_ranges() {
+    var count = rng.between(fewest, most)
+    while bands.any(band => band.count == count) { count = rng.between(fewest, most) }
+    bands.push(Band { motif: if count == 1 { :moon } else { motifs[i] }, count })
+  }
+
+  Plate {
+    speed: rng.between(level.slowest, level.fastest),
+    bands,
+    ware: Ware.all[rng.below(Ware.all.size)],
+  }
+}

@@ -1,0 +1,38 @@
+import ./samples { plate_of }
+
+fn evidence(level: Level, of: Plate) -> List<plate.Sighting> {
+  level.rates().flat_map(rate => List.filled_by(of.bands.size, band => of.sighting(band, rate)))
+}
+
+test "a plate is refused if the worn lamp can't tell its speed from another" {
+  twin = plate_of(48, [2, 3, 5, 6, 8])
+  expect evidence(:charger, twin) == evidence(:charger, Plate { ..twin, speed: 96 })
+  expect Puzzle.of(:charger, twin) is none
+  expect Puzzle.of(:dinner, twin) is not none
+}
+
+test "a plate is refused if one of its bands is a blur at every rate" {
+  hidden = plate_of(41, [2, 3, 5, 6, 13])
+  expect Level.charger.rates().all(rate => hidden.sighting(4, rate).look == :blurred)
+  expect Level.charger.speeds().count(other => not can_tell_from(:charger, hidden, other)) == 1
+  expect Puzzle.of(:charger, hidden) is none
+}
+
+test "a plate is refused if its speed isn't one of the level's" {
+  expect Puzzle.of(:saucer, plate_of(each(14, 35), [1, 4, 7])) is none
+  expect Puzzle.of(:saucer, plate_of(each(15, 34), [1, 4, 7])) is not none
+}
+
+test "no two bands of a dealt plate share a count or a motif" (level: Level, seed: Int) {
+  bands = deal(level, seed).plate.bands
+  expect bands.size == level.count_ranges().size
+  expect Set.of(bands.map(band => band.count)).size == bands.size
+  expect Set.of(bands.map(band => band.motif)).size == bands.size
+}
+
+test "deals vary, and reach most of a level's speeds" {
+  for level in Level.all {
+    dealt = Set.of(List.filled_by(200, seed => deal(level, seed).plate.speed))
+    expect dealt.size * 4 > level.speeds().size * 3
+  }
+}
