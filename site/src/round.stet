@@ -1,0 +1,81 @@
+// One plate's game: the bursts that were fired, the player's answer, and the verdict.
+import ./puzzle { Puzzle }
+import ./strobe { Count, Rate, Speed }
+
+pub const three_star_bursts = 3
+pub const two_star_bursts = 5
+
+pub type Round {
+  pub readonly puzzle: Puzzle,
+  // The rate of each burst, oldest first.
+  pub readonly bursts: List<Rate> = [],
+  // The player's answer so far.
+  pub readonly counts: List<Count?>,
+  pub readonly speed: Speed? = none,
+  pub readonly is_stopped: Bool = false,
+}
+  claim @counts.size == @puzzle.plate.bands.size
+  claim every rate in @bursts { @puzzle.level.rates().has(rate) }
+
+pub fn Round.new(take puzzle: Puzzle) -> Round {
+  counts: List<Count?> = List.filled(puzzle.plate.bands.size, none)
+  Round { puzzle, counts }
+}
+
+// Only a new rate costs a burst, so watching one again is free.
+pub fn Round.fire(edit self, rate: Rate) {
+  spec is_new = (old @puzzle).level.rates().has(rate) and not old @bursts.has(rate)
+  claim @bursts == if is_new and not @is_stopped { old @bursts + [rate] } else { old @bursts }
+  claim identical(self, Round { ..old self, bursts: @bursts })
+
+  if @is_stopped or @bursts.has(rate) or not @puzzle.level.rates().has(rate) { return }
+  @bursts.push(rate)
+}
+
+pub fn Round.name_count(edit self, band: Size, count: Count?) {
+  require band < @counts.size
+  claim if old @is_stopped { identical(self, old self) } else { @counts[band] == count }
+
+  if not @is_stopped { @counts[band] = count }
+}
+
+pub fn Round.name_speed(edit self, speed: Speed?) {
+  claim if old @is_stopped { identical(self, old self) } else { @speed == speed }
+
+  if not @is_stopped { @speed = speed }
+}
+
+pub fn Round.is_answered(self) -> Bool {
+  @speed is not none and @counts.all(count => count is not none)
+}
+
+pub fn Round.stop(edit self) {
+  claim identical(self, Round { ..old self, is_stopped: old @is_stopped or old @is_answered() })
+
+  if @is_answered() { @is_stopped = true }
+}
+
+pub fn Round.has_right_speed(self) -> Bool { @speed == @puzzle.plate.speed }
+
+pub fn Round.has_right_count(self, band: Size) -> Bool {
+  require band < @counts.size
+
+  @counts[band] == @puzzle.plate.bands[band].count
+}
+
+pub fn Round.is_won(self) -> Bool {
+  spec bands = @puzzle.plate.bands
+  spec counts_match = every band in 0..bands.size { @counts[band] == bands[band].count }
+  claim result == (@is_stopped and @speed == @puzzle.plate.speed and counts_match)
+
+  for band in 0..@counts.size {
+    if not @has_right_count(band) { return false }
+  }
+
+  @is_stopped and @has_right_speed()
+}
+
+// What a right answer earns after this many bursts.
+pub fn stars_for(bursts: Int) -> Int {
+  if bursts <= three_star_bursts { 3 } else if bursts <= two_star_bursts { 2 } else { 1 }
+}
