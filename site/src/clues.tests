@@ -1,0 +1,33 @@
+import ./puzzle
+import ./samples { round_of }
+
+fn speeds_left(round: Round) -> List<Speed> { possible_speeds(round.puzzle.level, gather(round)) }
+
+test "each counted band narrows the speeds" {
+  var round = round_of(:tea, 30, [3, 4, 7])
+  round.fire(24)
+  expect speeds_left(round).size == 40
+
+  // Four motifs freeze at 24 flashes a second when the speed is a multiple of 6.
+  round.name_count(1, 4)
+  expect speeds_left(round) == [24, 30, 36, 42, 48, 54]
+
+  // At 20 they need a multiple of 5.
+  round.fire(20)
+  expect speeds_left(round) == [30]
+}
+
+test "a wrong count is taken at its word" {
+  var round = round_of(:tea, 30, [3, 4, 7])
+  round.fire(24)
+  round.name_count(1, 5)
+  expect speeds_left(round) == [24, 48]
+}
+
+test "with every rate tried, just the true speed is left" (level: Level, seed: Int) {
+  var round = Round(puzzle.deal(level, seed))
+  plate = round.puzzle.plate
+  for rate in level.rates() { round.fire(rate) }
+  for i, band in plate.bands { round.name_count(i, band.count) }
+  expect speeds_left(round) == [plate.speed]
+}
