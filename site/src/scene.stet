@@ -1,0 +1,50 @@
+// What one picture of the wheel has in it, before any of it is painted. Angles are in turns,
+// clockwise from the top, which is the way that the wheel goes.
+import ./plate { Band, Motif, Plate, Ware }
+import ./strobe { Count, Flash, Rate, Speed }
+
+// One band as it's seen. `strength` is how solid its motifs are, and `smear` is how much of its
+// paint has run into a plain ring. Both go from 0 to 1.
+pub data Ring { motif: Motif, places: List<F64> = [], strength: F64 = 1.0, smear: F64 = 0.0 }
+
+// `swirl` moves the streaks in a smear. It has nothing to do with the wheel's speed.
+pub data Scene { ware: Ware, rings: List<Ring>, is_lamp_on: Bool = false, swirl: F64 = 0.0 }
+
+fn spaced_evenly(count: Count, first: F64) -> List<F64> {
+  List.filled_by(count, i => first + F64(i) / F64(count))
+}
+
+pub fn at_rest(plate: Plate) -> Scene {
+  rings =
+    plate.bands.map(band => Ring { motif: band.motif, places: spaced_evenly(band.count, 0.0) })
+  Scene { ware: plate.ware, rings }
+}
+
+// In steady light, the picture gives away neither the speed nor any count.
+pub fn spinning(plate: Plate, swirl: F64) -> Scene {
+  Scene {
+    ware: plate.ware,
+    rings: plate.bands.map(band => Ring { motif: band.motif, smear: 1.0 }),
+    swirl,
+  }
+}
+
+pub fn flashed(plate: Plate, rate: Rate, flash: Flash) -> Scene {
+  rings = plate.bands.map(band => flashed_ring(band, plate.speed, rate, flash))
+  Scene { ware: plate.ware, rings, is_lamp_on: true, swirl: F64(flash) }
+}
+
+// The eye blends a doubled band's two flashes, or a tripled band's three, into one paler picture.
+// They're blended here too, which also spares the screen from flickering.
+fn flashed_ring(band: Band, speed: Speed, rate: Rate, flash: Flash) -> Ring {
+  copies = strobe.look(band.count, speed, rate).copies
+  if copies == 0 { return Ring { motif: band.motif, smear: 1.0 } }
+
+  var places = List<F64>()
+  for later in 0..copies {
+    phase = strobe.phase(band.count, speed, rate, flash + Flash(later))
+    places += spaced_evenly(band.count, F64(phase) / F64(rate * band.count))
+  }
+
+  Ring { motif: band.motif, places, strength: 1.0 / F64(copies) }
+}

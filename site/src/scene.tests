@@ -1,0 +1,34 @@
+import ./samples { plate_of }
+
+fn degrees(places: [F64]) -> List<F64> { places.map(place => (place * 360.0).round()).sorted() }
+
+fn ring_at(count: Count, speed: Speed, rate: Rate, flash: Flash) -> Ring {
+  flashed(plate_of(speed, [count]), rate, flash).rings[0]
+}
+
+test "a frozen band is drawn as it is at rest" {
+  expect ring_at(4, 30, 24, each(0, 1, 45)) == at_rest(plate_of(30, [4])).rings[0]
+}
+
+test "a doubled band has twice the motifs, at half strength" {
+  ring = ring_at(2, 30, 24, each(0, 1))
+  expect degrees(ring.places) == [0.0, 90.0, 180.0, 270.0] and ring.strength == 0.5
+}
+
+test "a band crawls clockwise when the wheel gains on the lamp, and back when it loses" {
+  expect degrees(ring_at(2, 25, 24, 1).places) == [15.0, 195.0]
+  expect degrees(ring_at(2, 23, 24, 1).places) == [165.0, 345.0]
+}
+
+test "the picture has the motifs that are sighted" (
+  count: Count,
+  speed: Speed,
+  rate: Rate,
+  flash: u16,
+) {
+  expect ring_at(count, speed, rate, flash).places.size == plate.sighting(count, speed, rate).motifs
+}
+
+test "plates look alike in steady light" (count: Count, speed: Speed) {
+  expect spinning(plate_of(speed, [count]), 3.0) == spinning(plate_of(30, [4]), 3.0)
+}
