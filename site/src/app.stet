@@ -1,15 +1,8 @@
-import ./level { Level }
-import ./plate { Plate, Ware }
-import ./puzzle
-import ./scene
-import ./wheel { Wheel }
+import ./lesson { Lesson }
 
 view Page() {
-  <main class="dark">
-    for i, level in Level.all key i {
-      plate = Plate { ..puzzle.deal(level, i).plate, ware: Ware.all[i] }
-      <Wheel scene={scene.at_rest(plate)} label="{level.title} at rest" pixels={420}/>
-      <Wheel scene={scene.flashed(plate, 24, 0)} label="{level.title} under the lamp" pixels={420}/>
-    }
-  </main>
+  <div class="studio dark">
+    <header class="masthead"><h1>"Flashes on the Wheel"</h1></header>
+    <main><Lesson/></main>
+  </div>
 }

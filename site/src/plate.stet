@@ -28,13 +28,10 @@ pub data Plate { speed: Speed, bands: List<Band>, ware: Ware = :delft }
 // What someone can tell about one band from one burst: how it looks, and how many motifs show.
 pub data Sighting { look: Look, motifs: Int }
 
-pub fn sighting(count: Count, speed: Speed, rate: Rate) -> Sighting {
-  look = strobe.look(count, speed, rate)
-  Sighting { look, motifs: count * look.copies }
-}
-
 pub fn Plate.sighting(self, band: Int, rate: Rate) -> Sighting {
   require 0 <= band < @bands.size
 
-  sighting(@bands[band].count, @speed, rate)
+  count = @bands[band].count
+  look = strobe.look(count, @speed, rate)
+  Sighting { look, motifs: count * look.copies }
 }

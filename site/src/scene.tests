@@ -26,7 +26,8 @@ test "the picture has the motifs that are sighted" (
   rate: Rate,
   flash: u16,
 ) {
-  expect ring_at(count, speed, rate, flash).places.size == plate.sighting(count, speed, rate).motifs
+  expect ring_at(count, speed, rate, flash).places.size
+    == plate_of(speed, [count]).sighting(0, rate).motifs
 }
 
 test "plates look alike in steady light" (count: Count, speed: Speed) {

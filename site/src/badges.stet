@@ -1,0 +1,33 @@
+// Small pictures that stand for a band and for how it looks.
+import icons { Icon }
+import ./artwork
+import ./plate { Plate }
+import ./strobe { Look }
+import ./wording
+
+pub view MotifBadge(plate: Plate, band: Int) {
+  shape = artwork.shape(plate.bands[band].motif)
+  inks = artwork.inks(plate.ware, band)
+  glaze = artwork.glaze(plate.ware)
+
+  <svg class="motif" viewBox="-70 -70 140 140" aria-hidden="true">
+    <circle r="70" fill={glaze}/>
+    <path d={shape.body} fill={inks.body}/>
+    <path d={shape.accent} fill={inks.accent}/>
+    <path d={shape.lines} fill="none" stroke={glaze} stroke-width="3" stroke-linecap="round"/>
+  </svg>
+}
+
+pub view LookBadge(look: Look) {
+  <span class="seen seen-{look.name}">
+    match look {
+      :frozen => <Icon name={icons.snowflake}/>
+      :doubled => <Icon name={icons.layers_2}/>
+      :tripled => <Icon name={icons.layers}/>
+      :forward => <Icon name={icons.rotate_cw}/>
+      :backward => <Icon name={icons.rotate_ccw}/>
+      :blurred => <Icon name={icons.wind}/>
+    }
+    <span>{wording.look_name(look)}</span>
+  </span>
+}

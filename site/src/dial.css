@@ -1,0 +1,23 @@
+.dial {
+  width: 100%;
+  padding: 0.8rem 1rem 0.7rem;
+  border: 1px solid var(--border);
+  border-radius: 1rem;
+  background: var(--card);
+}
+
+.controls { display: flex; flex-wrap: wrap; align-items: center; justify-content: space-between; gap: 0.6rem }
+.tuner { display: flex; align-items: center; gap: 0.4rem }
+
+.readout { margin: 0; color: var(--muted-foreground); font-size: 0.75rem; text-align: center }
+.readout strong { display: block; color: var(--gilt); font: 2.1rem/1 var(--font-heading); font-variant-numeric: lining-nums }
+
+input { display: block; width: 100%; margin: 0.4rem 0 0 }
+
+.notches { display: flex; justify-content: space-between; padding-inline: 0.5rem; color: var(--muted-foreground); font-size: 0.7rem }
+.notches span { display: flex; justify-content: center; width: 0 }
+.notches .tuned { color: var(--gilt); font-weight: 700 }
+
+@media (width < 36rem) {
+  .crowded span:nth-child(even) { color: transparent }
+}

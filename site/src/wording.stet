@@ -1,0 +1,49 @@
+// The page's words for what the lamp shows.
+import ./plate { Plate }
+import ./strobe { Count, Look, Rate, Speed }
+
+pub table look_name(look: Look) -> Str {
+  :frozen   => "Frozen"
+  :doubled  => "Doubled"
+  :tripled  => "Tripled"
+  :forward  => "Forward"
+  :backward => "Backward"
+  :blurred  => "Blurred"
+}
+
+// How the repeats that a band advances between flashes give it this look.
+pub table cause(look: Look) -> Str {
+  :frozen   => "a whole number"
+  :doubled  => "half a repeat out"
+  :tripled  => "a third of a repeat out"
+  :forward  => "just over a whole number"
+  :backward => "just under a whole number"
+  :blurred  => "too far out to follow"
+}
+
+// How far a band gets between flashes, such as "8 + 1/2 repeats".
+pub fn advance(count: Count, speed: Speed, rate: Rate) -> Text {
+  whole = count * speed / rate
+  slip = strobe.slip(count, speed, rate)
+  if slip == 0 { return whole.with_noun("repeat", "repeats") }
+
+  common = slip.gcd(rate)
+  fraction = "{slip / common}/{rate / common}"
+  if whole == 0 { "{fraction} of a repeat" } else { "{whole} + {fraction} repeats" }
+}
+
+// All that the picture of a burst tells, for someone who can't see it.
+pub fn burst(plate: Plate, rate: Rate) -> Text {
+  var text = "The plate at {rate} flashes a second."
+  for i, band in plate.bands {
+    seen = plate.sighting(i, rate)
+    showing = if seen.motifs > 0 { ", {seen.motifs} showing" } else { "" }
+    text.add(" {band.motif.plural}: {seen.look.name}{showing}.")
+  }
+
+  text
+}
+
+expect advance(1, 24, 24) == "1 repeat"
+expect advance(1, 20, 24) == "5/6 of a repeat"
+expect advance(7, 34, 24) == "9 + 11/12 repeats"
