@@ -25,16 +25,28 @@
 
 .masthead { display: flex; flex-wrap: wrap; align-items: center; justify-content: space-between; gap: 0.25rem 1rem; padding-block: 0.9rem }
 .masthead h1 { margin: 0; color: var(--gilt); font-size: 1.7rem; font-style: italic; font-weight: 400 }
+.masthead [role=tablist] { margin: 0 }
+main [role=tabpanel] { margin: 0; padding: 0 }
 
 /* The wheel and its lamp are on the left, and stay in view beside the desk. */
 .bench { display: grid; grid-template-columns: repeat(2, minmax(0, 1fr)); align-items: start; gap: 1.25rem 3rem }
 .stage { position: sticky; top: 0.75rem; display: grid; justify-items: center; gap: 0.7rem }
 .wheel { width: 100%; height: auto; border-radius: 50%; box-shadow: 0 1rem 3rem #0009 }
 .stage .wheel { max-width: max(16rem, 100dvh - 14rem) }
+.caption { position: absolute; top: 0; left: 0; margin: 0; color: var(--muted-foreground); font-size: 0.8rem; line-height: 1.35 }
+.caption strong { display: block; color: var(--foreground) }
 
 .desk { display: grid; grid-template-columns: minmax(0, 1fr); gap: 1.1rem }
 .desk :is(h2, h3, p) { margin: 0 }
 .desk h2 { font: 2.1rem/1.15 var(--font-heading) }
+.desk h3 { font: 1.25rem/1.2 var(--font-heading) }
+
+.step { display: grid; grid-template-columns: minmax(0, 1fr); gap: 0.5rem }
+.spread { display: flex; flex-wrap: wrap; align-items: center; justify-content: space-between; gap: 0.3rem 0.75rem }
+.hint { color: var(--muted-foreground); font-size: 0.85rem }
+
+.invitation { display: flex; flex-wrap: wrap; align-items: center; gap: 0.75rem 1.25rem; padding: 1rem; border: 1px solid #e9c46a55; border-radius: 1rem; background: #e9c46a0f }
+.invitation p { flex: 1 1 14rem }
 
 .lesson > p { color: #c3cad8; line-height: 1.6 }
 .lesson > p strong { color: var(--foreground) }

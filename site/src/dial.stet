@@ -2,7 +2,13 @@ import icons { Icon }
 import ./strobe { Rate }
 
 // The lamp's tuner, which has one notch for each of `rates`. Its children go beside the readout.
-pub view Dial(rates: List<Rate>, rate: Rate, on.tune: Rate, children: view()) {
+pub view Dial(
+  rates: List<Rate>,
+  rate: Rate,
+  tried: List<Rate> = [],
+  on.tune: Rate,
+  children: view(),
+) {
   live notch = rates.find(rate) else 0
 
   fn turn_to(wanted: Int) {
@@ -32,7 +38,9 @@ pub view Dial(rates: List<Rate>, rate: Rate, on.tune: Rate, children: view()) {
       on.input={turn_to(value)}
     />
     <div class="notches" class.crowded={rates.size > 12} aria-hidden="true">
-      for each in rates { <span class.tuned={each == rate}>"{each}"</span> }
+      for each in rates {
+        <span class.tried={tried.has(each)} class.tuned={each == rate}>"{each}"</span>
+      }
     </div>
   </div>
 }

@@ -42,7 +42,7 @@ fn tune(to: Rate) {
   @mode = :strobed
 }
 
-pub view Lesson() {
+pub view Lesson(on.play) {
   <div class="bench">
     <Stage/>
     <section class="desk lesson">
@@ -65,6 +65,12 @@ pub view Lesson() {
             {experiment.label}
           </button>
         }
+      </div>
+      <div class="invitation">
+        <p>
+          "The next plate is a secret. Can you name its speed and its pattern from a few short bursts?"
+        </p>
+        <button class="primary" on.click={on.play()}>"Spin a mystery plate"</button>
       </div>
     </section>
   </div>

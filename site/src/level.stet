@@ -1,4 +1,5 @@
 // The four levels of the game. The player is told a level's speeds and its lamp's rates.
+import json { Json }
 import ./strobe { Count, Rate, Speed }
 
 pub table Level | title: Str     | slowest: Speed | fastest: Speed {
@@ -7,6 +8,8 @@ pub table Level | title: Str     | slowest: Speed | fastest: Speed {
   dinner        | "Dinner plate" | 40             | 99
   charger       | "Charger"      | 40             | 119
 }
+
+Level is Json
 
 pub const all_rates: List<Rate> = List.filled_by(25, step => Rate(12 + step))
 const worn_lamp_rates: List<Rate> = [12, 15, 16, 18, 20, 24, 30, 36]

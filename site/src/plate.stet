@@ -1,4 +1,5 @@
 // A plate on the wheel, and all that one burst of the lamp tells about it.
+import json { Json }
 import ./strobe { Count, Look, Rate, Speed }
 
 pub table Motif | plural: Str {
@@ -24,6 +25,11 @@ pub data Band { motif: Motif, count: Count }
 
 // The bands are listed from the center out.
 pub data Plate { speed: Speed, bands: List<Band>, ware: Ware = :delft }
+
+Motif is Json
+Ware is Json
+Band is Json
+Plate is Json
 
 // What someone can tell about one band from one burst: how it looks, and how many motifs show.
 pub data Sighting { look: Look, motifs: Int }

@@ -1,4 +1,5 @@
 // Dealing. Chance proposes plates, and only one that the lamp can identify becomes a Puzzle.
+import json { Json }
 import random
 import ./level { Level }
 import ./plate { Band, Motif, Plate, Ware }
@@ -6,6 +7,8 @@ import ./strobe { Count, Speed }
 
 pub type Puzzle { pub readonly level: Level, pub readonly plate: Plate }
   claim is_fair(@level, @plate)
+
+pub Puzzle is Json
 
 pub fn Puzzle.of(level: Level, take plate: Plate) -> Puzzle? {
   claim (result is not none) == is_fair(level, plate)

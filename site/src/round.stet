@@ -1,4 +1,5 @@
 // One plate's game: the bursts that were fired, the player's answer, and the verdict.
+import json { Json }
 import ./puzzle { Puzzle }
 import ./strobe { Count, Rate, Speed }
 
@@ -16,6 +17,8 @@ pub type Round {
 }
   claim @counts.size == @puzzle.plate.bands.size
   claim every rate in @bursts { @puzzle.level.rates().has(rate) }
+
+pub Round is Json
 
 pub fn Round.new(take puzzle: Puzzle) -> Round {
   counts: List<Count?> = List.filled(puzzle.plate.bands.size, none)

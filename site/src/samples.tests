@@ -1,9 +1,12 @@
-// Plates for the other tests to use.
+// Plates and steps for the other tests to use.
+import json
+import test_tabs { BrowserTab, open_blank_tab }
 import ./level { Level }
+import ./progress { Progress }
 import ./plate { Band, Motif, Plate }
 import ./puzzle { Puzzle }
 import ./round { Round }
-import ./strobe { Count, Speed }
+import ./strobe { Count, Rate, Speed }
 
 // From the center out, its bands are tulips, fish, swallows, blossoms and fans.
 pub fn plate_of(speed: Speed, counts: [Count]) -> Plate {
@@ -15,4 +18,20 @@ pub fn plate_of(speed: Speed, counts: [Count]) -> Plate {
 
 pub fn round_of(level: Level, speed: Speed, counts: [Count]) -> Round {
   Round(Puzzle.of(level, plate_of(speed, counts)) else panic("the sample isn't fair"))
+}
+
+pub fn open_round(take round: Round, browser: Str = "tab") -> BrowserTab {
+  tab = open_blank_tab(browser: browser)
+  tab.store(:local, "progress", json.encode(Progress { round }))
+  tab.visit("/")
+  tab
+}
+
+// Most page tests play this plate, which has 3 tulips, 4 fish and 7 swallows, at 30 turns a second.
+pub fn open_tea_plate() -> BrowserTab { open_round(round_of(:tea, 30, [3, 4, 7])) }
+
+// The whole lamp's first notch is 12 flashes a second.
+pub fn fire_at(tab: BrowserTab, rate: Rate) {
+  tab.type("Flash rate", "{rate - 12}")
+  tab.click("Fire a burst")
 }

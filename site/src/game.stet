@@ -1,0 +1,55 @@
+// The game's state: the saved round, and what the lamp is doing in this tab.
+import storage
+import ./frames
+import ./level { Level }
+import ./playback { last_flash_of_burst }
+import ./progress { Progress }
+import ./puzzle
+import ./round { Round }
+import ./strobe { Rate }
+
+live saved = storage.slot("progress", Progress {})
+pub live current = @saved.value.round
+
+var wanted_rate: Rate = 24
+var watched_rate: Rate? = none
+pub var flash = last_flash_of_burst
+
+// The lamp may have changed since it was tuned, so this is the nearest rate that it has.
+pub live tuned_rate = nearest_rate(@current?.puzzle.level else Level.saucer, @wanted_rate)
+
+// The picture is always of one of this round's bursts, even if another tab has dealt a new plate.
+pub live shown_rate = if @bursts.any(rate => rate == @watched_rate) {
+  @watched_rate
+} else {
+  @bursts.last()
+}
+
+live bursts: List<Rate> = @current?.bursts else []
+
+fn nearest_rate(of: Level, wanted: Rate) -> Rate {
+  of.rates().min_by(rate => (rate - wanted).abs()) else panic("every lamp has a rate")
+}
+
+fn change_round(change: pure fn(edit Round)) {
+  @saved.change(it => {
+    if edit it.round is some(playing) { change(edit playing) }
+  })
+}
+
+pub fn deal(level: Level) {
+  dealt = Round(puzzle.deal(level, Random.below(1 << 32)))
+  @saved.change(it => it.round = copy dealt)
+}
+
+pub fn tune(rate: Rate) { @wanted_rate = rate }
+
+// The burst is written down before it's shown, so leaving halfway doesn't make it free.
+pub action fire(rate: Rate) {
+  restart if running
+
+  change_round(it => it.fire(rate))
+  @wanted_rate = rate
+  @watched_rate = rate
+  await frames.play(next => @flash = next, last: last_flash_of_burst)
+}

@@ -1,0 +1,55 @@
+// The record of how each band looked in each burst.
+import fields
+import icons { Icon }
+import extra/data_table
+import ./badges { LookBadge }
+import ./game
+import ./plate { Plate }
+import ./round { Round }
+import ./strobe { Rate }
+
+data Entry { rate: Rate }
+
+pub Entry is fields.Fields
+
+fn columns_for(plate: Plate) -> List<data_table.Column> {
+  [data_table.column("rate", "Rate", sortable: false)] + plate.bands.map(
+    band => data_table.column(band.motif.name, band.motif.plural, has_data: false)
+  )
+}
+
+fn watch_again(rate: Rate) {
+  game.fire(rate)
+  Window.scroll_into_view("stage")
+}
+
+pub view Notebook(round: Round) {
+  live shown = round.puzzle.plate
+  live entries = round.bursts.map(rate => Entry { rate })
+  live table = data_table.table(@entries, entry => "{entry.rate}", columns_for(@shown))
+
+  <section class="step notebook">
+    <h3>"Notebook"</h3>
+    <data_table.Table
+      table={@table}
+      label="Bursts"
+      empty="Each burst that you fire is written down here."
+      cards={false}
+    >
+      view cell(entry, field) {
+        if @shown.bands.find_where(band => band.motif.name == field) is some(band) {
+          <LookBadge look={@shown.sighting(band, entry.rate).look}/>
+        } else {
+          <button
+            class="small ghost"
+            aria-label="Watch {entry.rate} again"
+            aria-pressed={game.shown_rate == entry.rate}
+            on.click={watch_again(entry.rate)}
+          >
+            <Icon name={icons.play}/>"{entry.rate}"
+          </button>
+        }
+      }
+    </data_table.Table>
+  </section>
+}

@@ -1,0 +1,86 @@
+import test_tabs { css, open_tab, wait }
+import ./samples { fire_at, open_tea_plate }
+
+with test_tabs
+
+const entries = css(".notebook tr:has(.seen)")
+const spinning = "The plate, spinning too fast to see"
+
+test "a newcomer goes from the lesson to a spinning saucer" {
+  tab = open_tab("/")
+  tab.click("Spin a mystery plate")
+  expect tab.attribute("Saucer", "aria-pressed") == "true"
+  expect tab.name_of(css("canvas")) == spinning
+  expect tab.is_visible("Each burst that you fire is written down here.")
+}
+
+test "each burst is written down once, and can be watched again" {
+  tab = open_tea_plate()
+  for rate in [20, 18, 29, 31] { fire_at(tab, rate) }
+  tab.click("Watch again")
+  tab.click("Watch 20 again")
+  expect tab.texts(css(".notebook th")) == ["Rate", "Tulips", "Fish", "Swallows"]
+  expect tab.texts(entries) == [
+    "20 Doubled Frozen Doubled",
+    "18 Frozen Tripled Tripled",
+    "29 Forward Forward Blurred",
+    "31 Backward Backward Blurred",
+  ]
+  expect tab.texts(css(".caption")) == ["Burst at 20 In slow motion"]
+  wait(3.1s)
+  expect tab.texts(css(".caption")) == ["Burst at 20 Last flash, held"]
+}
+
+test "turning the dial shows nothing until a burst is fired" {
+  tab = open_tea_plate()
+  fire_at(tab, 20)
+  tab.click("Faster flashes")
+  expect tab.name_of(css("canvas")).starts_with("The plate at 20 flashes")
+}
+
+test "a reload in the middle of a burst keeps it" {
+  tab = open_tea_plate()
+  fire_at(tab, 20)
+  tab.reload()
+  expect tab.texts(entries) == ["20 Doubled Frozen Doubled"]
+}
+
+test "leaving a plate that's begun asks first, and the dial moves to a rate that the new lamp has" {
+  tab = open_tea_plate()
+  fire_at(tab, 29)
+  tab.click("Charger")
+  tab.click("Cancel")
+  expect tab.count(entries) == 1
+
+  tab.click("Charger")
+  tab.click("Leave it")
+  expect tab.count(entries) == 0 and tab.name_of(css("canvas")) == spinning
+  expect tab.texts(css(".readout strong")) == ["30"]
+}
+
+test "a plate that another tab deals isn't lit by this tab's burst" {
+  tab = open_tea_plate()
+  fire_at(tab, 20)
+  other = open_tab("/")
+  other.click("New plate")
+  other.click("Leave it")
+  expect tab.name_of(css("canvas")) == spinning
+}
+
+test "a saved plate that isn't fair is replaced" {
+  tab = open_tea_plate()
+  saved = tab.stored(:local, "progress") else ""
+  tab.store(:local, "progress", saved.replace(`"speed":30`, `"speed":130`))
+  expect tab.is_visible("Tulips")  // An open tab keeps the last plate that it could read.
+  tab.reload()
+  tab.click("Play")
+  expect tab.attribute("Saucer", "aria-pressed") == "true"
+}
+
+test "the game goes on when nothing can be saved" {
+  tab = open_tab("/")
+  tab.set_storage_full(true)
+  tab.click("Play")
+  for rate in [20, 21] { fire_at(tab, rate) }
+  expect tab.count(entries) == 2
+}
