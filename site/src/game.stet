@@ -6,7 +6,7 @@ import ./playback { last_flash_of_burst }
 import ./progress { Progress }
 import ./puzzle
 import ./round { Round }
-import ./strobe { Rate }
+import ./strobe { Count, Rate }
 
 live saved = storage.slot("progress", Progress {})
 pub live current = @saved.value.round
@@ -52,4 +52,11 @@ pub action fire(rate: Rate) {
   @wanted_rate = rate
   @watched_rate = rate
   await frames.play(next => @flash = next, last: last_flash_of_burst)
+}
+
+pub fn name_count(band: Size, count: Count?) {
+  // Another tab may have just dealt a plate with fewer bands.
+  change_round(it => {
+    if band < it.counts.size { it.name_count(band, count) }
+  })
 }

@@ -34,8 +34,11 @@ pub fn paint(pen: CanvasRenderingContext2D, scene: Scene) {
     track = track_of(band, scene.rings.size)
     inks = artwork.inks(scene.ware, band)
     if ring.smear > 0.0 { paint_smear(pen, track, inks, ring.smear, scene.swirl) }
+    if ring.drift != 0.0 { paint_wakes(pen, track, inks, ring) }
     paint_motifs(pen, track, inks, artwork.glaze(scene.ware), ring)
   }
+
+  for band, ring in scene.rings { paint_pins(pen, track_of(band, scene.rings.size), ring.pins) }
 
   paint_light(pen, scene.is_lamp_on)
 }
@@ -49,7 +52,8 @@ fn fill_disc(pen: Pen, radius: F64) {
 fn stroke_arc(pen: Pen, radius: F64, width: F64, from: F64 = 0.0, turns: F64 = 1.0) {
   pen.line_width = width
   pen.begin_path()
-  pen.arc(0, 0, radius, from * tau, (from + turns) * tau)
+  start = from - 0.25  // A canvas measures angles from the right, and a Scene from the top.
+  pen.arc(0, 0, radius, start * tau, (start + turns) * tau)
   pen.stroke()
 }
 
@@ -140,6 +144,33 @@ fn paint_motifs(pen: Pen, track: Track, inks: Inks, glaze: Str, ring: Ring) {
   }
 }
 
+// Each motif of a crawling band trails a wake, so a held picture still shows which way it went.
+fn paint_wakes(pen: Pen, track: Track, inks: Inks, ring: Ring) {
+  longest = min(0.55 / F64(ring.places.size), 0.2)
+  pen.stroke_style = "{inks.body}38"
+  for place in ring.places {
+    for (offset, turns) in [(-0.12, longest * 0.8), (0.0, longest), (0.12, longest * 0.8)] {
+      from = if ring.drift > 0.0 { place - turns } else { place }
+      stroke_arc(pen, track.radius + offset * track.width, 0.5, from: from, turns: turns)
+    }
+  }
+}
+
+fn paint_pins(pen: Pen, track: Track, pins: [F64]) {
+  pin = Path2D("M0 3L-1.7-0.2A2 2 0 1 1 1.7-0.2Z")
+  pen.fill_style = "#ffcf3d"
+  pen.stroke_style = "#2b2108"
+  pen.line_width = 0.5
+  for place in pins {
+    pen.save()
+    pen.rotate(place * tau)
+    pen.translate(0, -track.radius - track.width / 2.0)
+    pen.fill(pin)
+    pen.stroke(pin)
+    pen.restore()
+  }
+}
+
 // The room's light is dim and warm, and the lamp's is white. Neither flickers.
 fn paint_light(pen: Pen, is_lamp_on: Bool) {
   shade = pen.create_radial_gradient(-35, -45, 20, -10, -12, 120)
@@ -150,6 +181,6 @@ fn paint_light(pen: Pen, is_lamp_on: Bool) {
 
   pen.stroke_style = "rgb(255 255 255 / 0.22)"
   for turns in [0.16, 0.1, 0.04] {
-    stroke_arc(pen, 97.0, 1.1, from: 0.64 - turns / 2.0, turns: turns)
+    stroke_arc(pen, 97.0, 1.1, from: 0.89 - turns / 2.0, turns: turns)
   }
 }

@@ -1,6 +1,7 @@
 // The game's screen.
 import icons { Icon }
 import widgets/dialog
+import ./counts { Counts }
 import ./game
 import ./level { Level }
 import ./notebook { Notebook }
@@ -20,6 +21,7 @@ pub view Play() {
     <Stage round={round}/>
     <div class="desk">
       <Levels round={round}/>
+      <Counts round={round}/>
       <Notebook round={round}/>
     </div>
   </div>

@@ -1,11 +1,20 @@
 // What one picture of the wheel has in it, before any of it is painted. Angles are in turns,
 // clockwise from the top, which is the way that the wheel goes.
 import ./plate { Band, Motif, Plate, Ware }
-import ./strobe { Count, Flash, Rate, Speed }
+import ./strobe { Count, Flash, Look, Rate, Speed }
 
-// One band as it's seen. `strength` is how solid its motifs are, and `smear` is how much of its
-// paint has run into a plain ring. Both go from 0 to 1.
-pub data Ring { motif: Motif, places: List<F64> = [], strength: F64 = 1.0, smear: F64 = 0.0 }
+// One band as it's seen.
+pub data Ring {
+  motif: Motif,
+  places: List<F64> = [],
+  // How solid its motifs are, and how much of its paint has run into a plain ring, from 0 to 1.
+  strength: F64 = 1.0,
+  smear: F64 = 0.0,
+  // This is 1 for a band that crawls forward, and -1 for one that crawls backward.
+  drift: F64 = 0.0,
+  // Where the motifs would be, going by the player's count.
+  pins: List<F64> = [],
+}
 
 // `swirl` moves the streaks in a smear. It has nothing to do with the wheel's speed.
 pub data Scene { ware: Ware, rings: List<Ring>, is_lamp_on: Bool = false, swirl: F64 = 0.0 }
@@ -37,7 +46,8 @@ pub fn flashed(plate: Plate, rate: Rate, flash: Flash) -> Scene {
 // The eye blends a doubled band's two flashes, or a tripled band's three, into one paler picture.
 // They're blended here too, which also spares the screen from flickering.
 fn flashed_ring(band: Band, speed: Speed, rate: Rate, flash: Flash) -> Ring {
-  copies = strobe.look(band.count, speed, rate).copies
+  look = strobe.look(band.count, speed, rate)
+  copies = look.copies
   if copies == 0 { return Ring { motif: band.motif, smear: 1.0 } }
 
   var places = List<F64>()
@@ -46,5 +56,22 @@ fn flashed_ring(band: Band, speed: Speed, rate: Rate, flash: Flash) -> Ring {
     places += spaced_evenly(band.count, F64(phase) / F64(rate * band.count))
   }
 
-  Ring { motif: band.motif, places, strength: 1.0 / F64(copies) }
+  Ring { motif: band.motif, places, strength: 1.0 / F64(copies), drift: drift(look) }
+}
+
+table drift(look: Look) -> F64 {
+  :forward  => 1.0
+  :backward => -1.0
+  else      => 0.0
+}
+
+// Spaces each count's pins round its band, starting from a motif. A blur has none to start from.
+pub fn Scene.with_pins(take self, counts: [Count?]) -> Scene {
+  for band, named in counts {
+    count = named else continue
+    first = @rings[band].places.min() else continue
+    @rings[band].pins = spaced_evenly(count, first)
+  }
+
+  self
 }

@@ -33,3 +33,13 @@ test "the picture has the motifs that are sighted" (
 test "plates look alike in steady light" (count: Count, speed: Speed) {
   expect spinning(plate_of(speed, [count]), 3.0) == spinning(plate_of(30, [4]), 3.0)
 }
+
+test "the right count pins every motif of a crawling band" {
+  ring = flashed(plate_of(25, [3]), 24, each(0, 7, 45)).with_pins([3]).rings[0]
+  expect ring.pins == ring.places
+}
+
+test "pins stay still on a doubled band, and a blur has none" {
+  rings = flashed(plate_of(30, [2, 3]), 24, each(0, 1)).with_pins([2, 3]).rings
+  expect degrees(rings[0].pins) == [0.0, 180.0] and rings[1].pins.is_empty()
+}

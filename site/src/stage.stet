@@ -49,5 +49,8 @@ view Burst(round: Round, rate: Rate) {
     <strong>"Burst at {rate}"</strong>
     if game.fire.running { "In slow motion" } else { "Last flash, held" }
   </p>
-  <Wheel scene={scene.flashed(plate, rate, game.flash)} label={wording.burst(plate, rate)}/>
+  <Wheel
+    scene={scene.flashed(plate, rate, game.flash).with_pins(round.counts)}
+    label={wording.burst(plate, rate)}
+  />
 }
