@@ -7,9 +7,6 @@
   --font-size: 15px;
   --font-heading: "Iowan Old Style", "Palatino Linotype", Palatino, "Liberation Serif", serif;
   --gilt: #e9c46a;
-}
-
-.studio {
   --card: #151c2c;
   --border: #2a3449;
   --background: #0c111d;
@@ -18,6 +15,9 @@
   --secondary: #232d45;
   --accent: #2f3b59;
   --muted-foreground: #a3adc0;
+}
+
+.studio {
   min-height: 100dvh;
   padding: 0 max(1rem, 50vw - 38rem) 1rem;
   background: radial-gradient(circle at 28% 22rem, #1e2a45, #0c111d 38rem);
@@ -57,6 +57,9 @@ main [role=tabpanel] { margin: 0; padding: 0 }
 .bands li { display: flex; align-items: center; gap: 0.8rem; margin: 0; padding-block: 0.55rem; border-top: 1px solid var(--border) }
 .bands li > div { flex: 1 }
 .bands small { display: block; color: var(--muted-foreground) }
+
+.notebook :is(th, td) { padding: 0.25rem 0.4rem; vertical-align: middle }
+.notebook :is(th, td):first-child:not([colspan]) { width: 5rem; text-align: center }
 
 .motif { flex: none; width: 2.4rem; height: 2.4rem }
 

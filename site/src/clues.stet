@@ -44,3 +44,13 @@ pub proof fn true_speed_survives(round: Round) {
   require every band, named in round.counts { named is none or round.has_right_count(band) }
   claim possible_speeds(round.puzzle.level, gather(round)).has(round.puzzle.plate.speed)
 }
+
+// Groups the speeds at which bands of these counts would all look the same in a burst at `rate`.
+pub fn lookalikes(speeds: [Speed], counts: [Count], rate: Rate) -> List<List<Speed>> {
+  var groups = Map<List<Look>, List<Speed>>()
+  for speed in speeds {
+    groups.get_or_insert(counts.map(count => strobe.look(count, speed, rate)), []).push(speed)
+  }
+
+  groups.values()
+}

@@ -6,10 +6,11 @@ import ./playback { last_flash_of_burst }
 import ./progress { Progress }
 import ./puzzle
 import ./round { Round }
-import ./strobe { Count, Rate }
+import ./strobe { Count, Rate, Speed }
 
 live saved = storage.slot("progress", Progress {})
 pub live current = @saved.value.round
+pub live is_helped = @saved.value.is_helped
 
 var wanted_rate: Rate = 24
 var watched_rate: Rate? = none
@@ -60,3 +61,7 @@ pub fn name_count(band: Size, count: Count?) {
     if band < it.counts.size { it.name_count(band, count) }
   })
 }
+
+pub fn name_speed(speed: Speed) { change_round(it => it.name_speed(speed)) }
+
+pub fn set_helped(wanted: Bool) { @saved.change(it => it.is_helped = wanted) }

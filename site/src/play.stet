@@ -1,6 +1,7 @@
 // The game's screen.
 import icons { Icon }
 import widgets/dialog
+import ./chart { Chart }
 import ./counts { Counts }
 import ./game
 import ./level { Level }
@@ -22,6 +23,7 @@ pub view Play() {
     <div class="desk">
       <Levels round={round}/>
       <Counts round={round}/>
+      <Chart round={round}/>
       <Notebook round={round}/>
     </div>
   </div>

@@ -2,6 +2,10 @@
 import json { Json }
 import ./round { Round }
 
-pub data Progress { round: Round? = none }
+pub data Progress {
+  round: Round? = none,
+  // Whether the chart crosses out the speeds that don't fit.
+  is_helped: Bool = true,
+}
 
 Progress is Json

@@ -42,7 +42,7 @@ pub fn Round.name_count(edit self, band: Size, count: Count?) {
   if not @is_stopped { @counts[band] = count }
 }
 
-pub fn Round.name_speed(edit self, speed: Speed?) {
+pub fn Round.name_speed(edit self, speed: Speed) {
   claim if old @is_stopped { identical(self, old self) } else { @speed == speed }
 
   if not @is_stopped { @speed = speed }

@@ -11,6 +11,12 @@ pub table look_name(look: Look) -> Str {
   :blurred  => "Blurred"
 }
 
+pub table past_tense(look: Look) -> Str {
+  :forward  => "crawled forward"
+  :backward => "crawled backward"
+  else      => look.name
+}
+
 // How the repeats that a band advances between flashes give it this look.
 pub table cause(look: Look) -> Str {
   :frozen   => "a whole number"

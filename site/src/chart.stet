@@ -1,0 +1,102 @@
+// The level's speeds, from which the player names one.
+import ./clues { Clue }
+import ./game
+import ./round { Round }
+import ./strobe { Speed }
+import ./wording
+
+// With more speeds left than this, a forecast would be too long to take in.
+const most_speeds_forecast = 10
+
+pub view Chart(round: Round) {
+  live speeds = round.puzzle.level.speeds()
+  live known: List<Clue> = if game.is_helped { clues.gather(round) } else { [] }
+  live possible = clues.possible_speeds(round.puzzle.level, @known)
+
+  <section class="step">
+    <div class="spread">
+      <h3>"Name the speed " <small class="hint">"in turns a second"</small></h3>
+      <label class="hint">
+        <input
+          type="checkbox"
+          role="switch"
+          checked={game.is_helped}
+          on.change={game.set_helped(checked)}
+        />
+        "Cross out for me"
+      </label>
+    </div>
+    <div class="chart" class.large={@speeds.size > 40} role="group" aria-label="Speeds">
+      for speed in @speeds {
+        is_possible = @possible.has(speed)
+        is_named = round.speed == speed
+        <button
+          class="plain"
+          class.possible={is_possible}
+          aria-label={if is_possible { "Speed {speed}" } else { "Speed {speed}, crossed out" }}
+          aria-pressed={is_named}
+          on.click={game.name_speed(speed)}
+        >
+          "{speed}"
+        </button>
+      }
+    </div>
+    <div class="reasoning hint" aria-live="polite">
+      if not game.is_helped {
+        <p>"A band freezes when its count × the speed is a multiple of the flash rate."</p>
+      } else if @known.is_empty() {
+        <p>"Fire a burst and count a band. Speeds that don't fit will be crossed out."</p>
+      } else {
+        <Standing possible={@possible} round={round}/>
+        if round.speed is some(speed) {
+          <Objection speed={speed} known={@known} round={round}/>
+        }
+      }
+    </div>
+  </section>
+}
+
+view Standing(possible: List<Speed>, round: Round) {
+  <p>
+    match possible.size {
+      0 => <span class="danger">
+        "No speed fits, so a count is wrong. Was a pale band doubled or tripled?"
+      </span>
+      1 if round.counts.has(none) => {
+        "If your counts are right, only {possible[0]} fits. "
+        "To see a band that's still a blur, try a rate that divides the speed, or nearly does."
+      }
+      1 => "If your counts are right, only {possible[0]} fits."
+      size
+        if size
+          > most_speeds_forecast => "{size} speeds fit. Count another band, or try another rate."
+      else => <Forecast possible={possible} round={round}/>
+    }
+  </p>
+}
+
+// Helps to choose the next rate, by showing which of the speeds left it would tell apart.
+view Forecast(possible: List<Speed>, round: Round) {
+  groups = clues.lookalikes(possible, round.counts.filter_map(count => count), game.tuned_rate)
+
+  "{possible.size} speeds fit. "
+  if groups.size == 1 {
+    "At {game.tuned_rate} the bands you've counted can't tell them apart. Turn the dial."
+  } else {
+    "A burst at {game.tuned_rate} would sort them into"
+    for i, group in groups key i {
+      " " <span class="group">{group.map(speed => "{speed}").join(", ")}</span>
+    }
+  }
+}
+
+view Objection(speed: Speed, known: List<Clue>, round: Round) {
+  clue = known.first_where(each => not each.allows(speed)) else return
+  motifs = round.puzzle.plate.bands[clue.band].motif.plural.lower_ascii()
+  expected = strobe.look(clue.count, speed, clue.rate)
+
+  <p class="warning">
+    "Why not {speed}? In the burst at {clue.rate}, a band of {clue.count} would have "
+    "{wording.past_tense(expected)}, but the {motifs} had {wording.past_tense(clue.seen)}."
+  </p>
+}

@@ -1,0 +1,61 @@
+import test_tabs { BrowserTab, css }
+import ./samples { fire_at, open_tea_plate }
+
+with test_tabs
+
+const possible = css(".chart .possible")
+const reasoning = css(".reasoning p")
+
+// Four fish that freeze at 24 flashes a second leave the multiples of 6.
+fn open_with_fish_counted() -> BrowserTab {
+  tab = open_tea_plate()
+  fire_at(tab, 24)
+  expect tab.count(possible) == 40
+  tab.type("Count of fish", "4")
+  tab
+}
+
+test "the chart crosses speeds out, and forecasts what the next burst would tell" {
+  tab = open_with_fish_counted()
+  expect tab.texts(possible) == ["24", "30", "36", "42", "48", "54"]
+  expect tab.has_text(
+    reasoning,
+    "6 speeds fit. At 24 the bands you've counted can't tell them apart.",
+  )
+
+  tab.type("Flash rate", "4")
+  expect tab.has_text(reasoning, "A burst at 16 would sort them into")
+  expect tab.texts(css(".group")) == ["24, 36, 48", "30, 42, 54"]
+  tab.click("Fire a burst")
+  expect tab.texts(possible) == ["30", "42", "54"]
+
+  fire_at(tab, 20)
+  expect tab.has_text(reasoning, "only 30 fits. To see a band that's still a blur")
+  tab.type("Count of tulips", "3")
+  tab.type("Count of swallows", "7")
+  expect tab.texts(reasoning) == ["If your counts are right, only 30 fits."]
+}
+
+test "a speed that's crossed out says why" {
+  tab = open_with_fish_counted()
+  tab.click("Speed 27, crossed out")
+  expect tab.texts(reasoning)[1]
+    == "Why not 27? In the burst at 24, a band of 4 would have doubled, but the fish had frozen."
+}
+
+test "counting a doubled band's ghosts is noticed when no speed fits" {
+  tab = open_tea_plate()
+  fire_at(tab, 14)
+  fire_at(tab, 20)
+  tab.type("Count of fish", "4")
+  tab.type("Count of swallows", "14")
+  fire_at(tab, 24)
+  expect tab.count(possible) == 0 and tab.has_text(reasoning, "a count is wrong")
+}
+
+test "the help can be turned off, and stays off" {
+  tab = open_with_fish_counted()
+  tab.click("Cross out for me")
+  tab.reload()
+  expect tab.count(possible) == 40 and not tab.is_checked("Cross out for me")
+}
