@@ -31,7 +31,7 @@ main [role=tabpanel] { margin: 0; padding: 0 }
 /* The wheel and its lamp are on the left, and stay in view beside the desk. */
 .bench { display: grid; grid-template-columns: repeat(2, minmax(0, 1fr)); align-items: start; gap: 1.25rem 3rem }
 .stage { position: sticky; top: 0.75rem; display: grid; justify-items: center; gap: 0.7rem }
-.wheel { width: 100%; height: auto; border-radius: 50%; box-shadow: 0 1rem 3rem #0009 }
+.wheel { width: 100%; height: auto; aspect-ratio: 1; border-radius: 50%; box-shadow: 0 1rem 3rem #0009 }
 .stage .wheel { max-width: max(16rem, 100dvh - 14rem) }
 .caption { position: absolute; top: 0; left: 0; margin: 0; color: var(--muted-foreground); font-size: 0.8rem; line-height: 1.35 }
 .caption strong { display: block; color: var(--foreground) }

@@ -2,24 +2,34 @@ import browser
 import ./painting
 import ./scene { Scene }
 
-// A canvas that's painted again whenever its scene changes.
-pub view Wheel(scene: Scene, label: Str, pixels: Int = 1120) {
+// A canvas that's painted again whenever its scene or its size changes.
+pub view Wheel(scene: Scene, label: Str) {
   var pen: CanvasRenderingContext2D? = none
+  var pixels = 0
   live shown = scene
 
-  task repaint {
-    run while @pen is not none
-    restart on @shown
-
-    if @pen is some(pen) { painting.paint(pen, @shown) }
+  fn measure(canvas: HTMLCanvasElement) {
+    @pixels = (F64(canvas.client_width) * window.device_pixel_ratio).to_int_clamped(1, 2400)
   }
 
-  <canvas
-    class="wheel"
-    width={pixels}
-    height={pixels}
-    role="img"
-    aria-label={label}
-    on.mount={@pen = element.get_context("2d")}
-  ></canvas>
+  fn attach(canvas: HTMLCanvasElement) {
+    @pen = canvas.get_context("2d")
+    measure(canvas)
+    ResizeObserver(_ => measure(canvas)).observe(canvas)
+  }
+
+  task repaint {
+    restart on @shown, @pixels
+
+    if @pen is some(pen) {
+      if pen.canvas.width != @pixels or pen.canvas.height != @pixels {
+        pen.canvas.width = @pixels
+        pen.canvas.height = @pixels
+      }
+
+      painting.paint(pen, @shown)
+    }
+  }
+
+  <canvas class="wheel" role="img" aria-label={label} on.mount={attach(element)}></canvas>
 }

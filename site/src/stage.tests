@@ -1,0 +1,75 @@
+// These read the canvas's pixels, to check that the picture itself is the evidence it should be.
+import math { tau }
+import test_tabs { BrowserTab, css, wait }
+import ./samples { fire_at, open_round, open_tea_plate, round_of }
+
+with test_tabs
+
+const canvas = css("canvas")
+
+// What's painted on the middle band of three, at each of these angles clockwise from the top.
+fn paint_at(tab: BrowserTab, degrees: [Int]) -> List<Text> {
+  half = tab.bounding_box(canvas).width / 2.0
+  radius = half * 58.5 / 108.0  // This runs along a fish's back, clear of its scales.
+  degrees.map(degree => {
+    angle = F64(degree) / 360.0 * tau
+    red = tab.color_at(canvas, half + radius * angle.sin(), half - radius * angle.cos()).r
+    if red < 100 { "solid" } else if red < 180 { "pale" } else { "bare" }
+  })
+}
+
+test "four frozen fish stay a quarter of a turn apart" {
+  tab = open_tea_plate()
+  fire_at(tab, 24)
+  for _ in 0..3 {
+    expect paint_at(tab, [0, 90, 180, 270]) == ["solid", "solid", "solid", "solid"]
+    expect paint_at(tab, [30, 45, 315]) == ["bare", "bare", "bare"]
+    wait(70ms)
+  }
+}
+
+test "doubled and tripled fish are pale, and evenly spaced" {
+  tab = open_tea_plate()
+  fire_at(tab, 16)
+  expect paint_at(tab, [0, 22, 45, 67, 90]) == ["pale", "bare", "pale", "bare", "pale"]
+  fire_at(tab, 18)
+  expect paint_at(tab, [0, 30, 44, 60, 90]) == ["pale", "pale", "bare", "pale", "pale"]
+}
+
+test "fish that crawl backward step counterclockwise" {
+  tab = open_round(round_of(:tea, 35, [3, 4, 7]))
+  fire_at(tab, 36)
+  wait(180ms)  // By now they've taken two steps of 10°.
+  expect paint_at(tab, [340, 0, 20]) == ["solid", "bare", "bare"]
+}
+
+test "a burst ends on the same picture at any refresh rate" {
+  set_time_limit(2m)
+
+  // These fish gain 10° at each of 45 flashes, which leaves one of the three at 90°.
+  tab = open_round(round_of(:tea, 37, [2, 3, 7]))
+  tab.set_frame_rate(each(9, 36, 144))
+  fire_at(tab, 36)
+  wait(6s)
+  expect paint_at(tab, [0, 90, 110, 210, 330]) == ["bare", "solid", "bare", "solid", "solid"]
+}
+
+test "a burst waits while its tab is hidden" {
+  tab = open_tea_plate()
+  fire_at(tab, 29)
+  tab.hide()
+  wait(1m)
+  tab.show()
+  wait(200ms)
+  expect tab.has_text(css(".caption"), "In slow motion")
+}
+
+test "the picture is painted again for a smaller, sharper screen" {
+  var round = round_of(:tea, 30, [3, 4, 7])
+  round.fire(24)
+  tab = open_round(round)
+  tab.resize(390, 800, pixel_ratio: 2.0)
+  wait(100ms)
+  expect tab.attribute(canvas, "width") == "{(tab.bounding_box(canvas).width * 2.0).to_fixed(0)}"
+  expect paint_at(tab, [0, 45, 90]) == ["solid", "bare", "solid"]
+}
