@@ -1,13 +1,8 @@
-// The first screen: a plate with no secrets, under a lamp that stays on while it's tuned.
-import ./badges { LookBadge, MotifBadge }
-import ./dial { Dial }
+// The first screen, which explains the trick on a plate whose speed and counts are known.
 import ./frames
-import ./level
+import ./open_lamp { Explanations, Lamp, OpenStage }
 import ./plate { Band, Plate }
-import ./scene
-import ./strobe { Flash, Rate }
-import ./wheel { Wheel }
-import ./wording
+import ./strobe { Rate }
 
 // At a movie's 24 flashes a second, no two of these bands look alike.
 const sample = Plate {
@@ -21,12 +16,6 @@ const sample = Plate {
   ],
 }
 
-table Mode | label: Str {
-  resting  | "At rest"
-  spinning | "Spinning"
-  strobed  | "Lamp on"
-}
-
 table Experiment | rate: Rate | label: Str {
   matched        | 34         | "Match the wheel"
   halved         | 17         | "A false standstill"
@@ -34,17 +23,14 @@ table Experiment | rate: Rate | label: Str {
   movie          | 24         | "A movie camera"
 }
 
-var mode = if frames.prefers_stillness() { Mode.resting } else { Mode.strobed }
-var rate = Experiment.movie.rate
-
-fn tune(to: Rate) {
-  @rate = to
-  @mode = :strobed
+var lamp = Lamp {
+  mode: if frames.prefers_stillness() { :resting } else { :strobed },
+  rate: Experiment.movie.rate,
 }
 
 pub view Lesson(on.play) {
   <div class="bench">
-    <Stage/>
+    <OpenStage shown={sample} lamp={edit @lamp}/>
     <section class="desk lesson">
       <h2>"Why do wheels turn backward in movies?"</h2>
       <p>
@@ -54,13 +40,13 @@ pub view Lesson(on.play) {
         ". A band that moves a whole number of repeats in the dark seems not to have moved at all. "
         "One that falls just short seems to crawl backward."
       </p>
-      <Explanations/>
+      <Explanations shown={sample} lamp={@lamp}/>
       <div class="experiments" role="group" aria-label="Things to try">
         for experiment in Experiment.all {
           <button
             class="small"
-            aria-pressed={@mode == :strobed and @rate == experiment.rate}
-            on.click={tune(experiment.rate)}
+            aria-pressed={@lamp == open_lamp.lit_at(experiment.rate)}
+            on.click={@lamp = open_lamp.lit_at(experiment.rate)}
           >
             {experiment.label}
           </button>
@@ -74,49 +60,4 @@ pub view Lesson(on.play) {
       </div>
     </section>
   </div>
-}
-
-view Stage() {
-  var flash: Flash = 0
-
-  live picture = match @mode {
-    :resting => (scene.at_rest(sample), "The plate at rest")
-    :spinning => (scene.spinning(sample, F64(@flash)), "The plate, spinning too fast to see")
-    :strobed => (scene.flashed(sample, @rate, @flash), wording.burst(sample, @rate))
-  }
-
-  task spin {
-    run while @mode != :resting
-
-    await frames.play(next => @flash = next)
-  }
-
-  <div class="stage">
-    <Wheel scene={@picture.0} label={@picture.1}/>
-    <Dial rates={level.all_rates} rate={@rate} on.tune={tune(value)}>
-      <div class="segmented" role="group" aria-label="The wheel">
-        for choice in Mode.all {
-          <button aria-pressed={choice == @mode} on.click={@mode = choice}>{choice.label}</button>
-        }
-      </div>
-    </Dial>
-  </div>
-}
-
-view Explanations() {
-  <ul class="bands" aria-label="The bands, from the center out">
-    for i, band in sample.bands key i {
-      look = sample.sighting(i, @rate).look
-      <li>
-        <MotifBadge plate={sample} band={i}/>
-        <div>
-          <strong>"{band.count} {band.motif.plural.lower_ascii()}"</strong>
-          <small>
-            "{wording.advance(band.count, sample.speed, @rate)} a flash, {wording.cause(look)}"
-          </small>
-        </div>
-        if @mode == :strobed { <LookBadge look={look}/> }
-      </li>
-    }
-  </ul>
 }

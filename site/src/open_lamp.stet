@@ -1,0 +1,65 @@
+// A plate with no secrets, under a lamp that stays on while it's tuned.
+import ./badges { LookBadge, MotifBadge }
+import ./dial { Dial }
+import ./frames
+import ./level
+import ./plate { Plate }
+import ./scene
+import ./strobe { Flash, Rate }
+import ./wheel { Wheel }
+import ./wording
+
+pub table Mode | label: Str {
+  resting  | "At rest"
+  spinning | "Spinning"
+  strobed  | "Lamp on"
+}
+
+pub data Lamp { mode: Mode = :resting, rate: Rate = 24 }
+
+pub fn lit_at(rate: Rate) -> Lamp { Lamp { mode: :strobed, rate } }
+
+pub view OpenStage(shown: Plate, edit lamp: Lamp) {
+  var flash: Flash = 0
+
+  live picture = match @lamp.mode {
+    :resting => (scene.at_rest(shown), "The plate at rest")
+    :spinning => (scene.spinning(shown, F64(@flash)), "The plate, spinning too fast to see")
+    :strobed => (scene.flashed(shown, @lamp.rate, @flash), wording.burst(shown, @lamp.rate))
+  }
+
+  task spin {
+    run while @lamp.mode != :resting
+
+    await frames.play(next => @flash = next)
+  }
+
+  <div class="stage">
+    <Wheel scene={@picture.0} label={@picture.1}/>
+    <Dial rates={level.all_rates} rate={@lamp.rate} on.tune={@lamp = lit_at(value)}>
+      <div class="segmented" role="group" aria-label="The wheel">
+        for choice in Mode.all {
+          <button aria-pressed={choice == @lamp.mode} on.click={@lamp.mode = choice}>{choice.label}</button>
+        }
+      </div>
+    </Dial>
+  </div>
+}
+
+pub view Explanations(shown: Plate, lamp: Lamp) {
+  <ul class="bands" aria-label="The bands, from the center out">
+    for i, band in shown.bands key i {
+      look = shown.sighting(i, lamp.rate).look
+      <li>
+        <MotifBadge plate={shown} band={i}/>
+        <div>
+          <strong>"{band.count} {band.motif.plural.lower_ascii()}"</strong>
+          <small>
+            "{wording.advance(band.count, shown.speed, lamp.rate)} a flash, {wording.cause(look)}"
+          </small>
+        </div>
+        if lamp.mode == :strobed { <LookBadge look={look}/> }
+      </li>
+    }
+  </ul>
+}
