@@ -62,6 +62,17 @@ main [role=tabpanel] { margin: 0; padding: 0 }
 .notebook :is(th, td):first-child:not([colspan]) { width: 5rem; text-align: center }
 
 .motif { flex: none; width: 2.4rem; height: 2.4rem }
+.gauge { display: grid; place-items: center; border-radius: 50%; background: var(--secondary); font-size: 1.3rem }
+
+.brake { display: flex; flex-wrap: wrap; align-items: center; justify-content: end; gap: 0.2rem 0.9rem; padding: 0.6rem 0.9rem; border: 1px solid var(--border); border-radius: 0.75rem; background: var(--card) }
+.brake p { flex: 1 1 11rem }
+.brake strong { display: block; color: var(--foreground) }
+.brake small { flex-basis: 100%; font-size: 0.75rem; text-align: end }
+
+.stars { display: inline-flex; gap: 0.1em; color: #66728c; font-size: 1.15rem }
+.stars .earned svg { color: var(--gilt); fill: currentColor }
+h2 + .stars { font-size: 1.9rem }
+h2:focus-visible { outline: none }
 
 .seen { display: inline-flex; align-items: center; gap: 0.3em; font-size: 0.85rem; white-space: nowrap }
 .seen-frozen { color: #9fdcff }

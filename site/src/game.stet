@@ -8,6 +8,8 @@ import ./puzzle
 import ./round { Round }
 import ./strobe { Count, Rate, Speed }
 
+const braking_ms = 2400.0
+
 live saved = storage.slot("progress", Progress {})
 pub live current = @saved.value.round
 pub live is_helped = @saved.value.is_helped
@@ -15,6 +17,9 @@ pub live is_helped = @saved.value.is_helped
 var wanted_rate: Rate = 24
 var watched_rate: Rate? = none
 pub var flash = last_flash_of_burst
+
+// How far the wheel has run down, from 0 to 1.
+pub var braked = 0.0
 
 // The lamp may have changed since it was tuned, so this is the nearest rate that it has.
 pub live tuned_rate = nearest_rate(@current?.puzzle.level else Level.saucer, @wanted_rate)
@@ -41,6 +46,7 @@ fn change_round(change: pure fn(edit Round)) {
 pub fn deal(level: Level) {
   dealt = Round(puzzle.deal(level, Random.below(1 << 32)))
   @saved.change(it => it.round = copy dealt)
+  Window.scroll_into_view("top")
 }
 
 pub fn tune(rate: Rate) { @wanted_rate = rate }
@@ -65,3 +71,20 @@ pub fn name_count(band: Size, count: Count?) {
 pub fn name_speed(speed: Speed) { change_round(it => it.name_speed(speed)) }
 
 pub fn set_helped(wanted: Bool) { @saved.change(it => it.is_helped = wanted) }
+
+// The answer is made final first, since the plate can be read before it has quite stopped.
+pub action stop_wheel() {
+  restart if running
+
+  change_round(it => it.stop())
+  fire.stop()
+  Window.scroll_into_view("top")
+  if frames.prefers_stillness() { return }
+
+  @braked = 0.0
+  start = await Window.next_frame()
+  while @braked < 1.0 {
+    now = await Window.next_frame()
+    @braked = min((now - start) / braking_ms, 1.0)
+  }
+}

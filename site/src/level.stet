@@ -14,6 +14,8 @@ Level is Json
 pub const all_rates: List<Rate> = List.filled_by(25, step => Rate(12 + step))
 const worn_lamp_rates: List<Rate> = [12, 15, 16, 18, 20, 24, 30, 36]
 
+pub fn Level.next(self) -> Level? { Level.all.get(Int(self) + 1) }
+
 pub fn Level.rates(self) -> List<Rate> {
   if self == :charger { worn_lamp_rates } else { all_rates }
 }

@@ -18,15 +18,15 @@ fn columns_for(plate: Plate) -> List<data_table.Column> {
   )
 }
 
-fn watch_again(rate: Rate) {
-  game.fire(rate)
-  Window.scroll_into_view("stage")
-}
-
-pub view Notebook(round: Round) {
+pub view Notebook(round: Round, showing: Rate?, on.watch: Rate) {
   live shown = round.puzzle.plate
   live entries = round.bursts.map(rate => Entry { rate })
   live table = data_table.table(@entries, entry => "{entry.rate}", columns_for(@shown))
+
+  fn watch_again(rate: Rate) {
+    on.watch(rate)
+    Window.scroll_into_view("stage")
+  }
 
   <section class="step notebook">
     <h3>"Notebook"</h3>
@@ -43,7 +43,7 @@ pub view Notebook(round: Round) {
           <button
             class="small ghost"
             aria-label="Watch {entry.rate} again"
-            aria-pressed={game.shown_rate == entry.rate}
+            aria-pressed={showing == entry.rate}
             on.click={watch_again(entry.rate)}
           >
             <Icon name={icons.play}/>"{entry.rate}"

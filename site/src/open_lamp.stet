@@ -10,9 +10,9 @@ import ./wheel { Wheel }
 import ./wording
 
 pub table Mode | label: Str {
-  resting  | "At rest"
-  spinning | "Spinning"
-  strobed  | "Lamp on"
+  resting      | "At rest"
+  spinning     | "Spinning"
+  strobed      | "Lamp on"
 }
 
 pub data Lamp { mode: Mode = :resting, rate: Rate = 24 }
@@ -34,12 +34,14 @@ pub view OpenStage(shown: Plate, edit lamp: Lamp) {
     await frames.play(next => @flash = next)
   }
 
-  <div class="stage">
+  <div class="stage" id="stage">
     <Wheel scene={@picture.0} label={@picture.1}/>
     <Dial rates={level.all_rates} rate={@lamp.rate} on.tune={@lamp = lit_at(value)}>
       <div class="segmented" role="group" aria-label="The wheel">
         for choice in Mode.all {
-          <button aria-pressed={choice == @lamp.mode} on.click={@lamp.mode = choice}>{choice.label}</button>
+          <button aria-pressed={choice == @lamp.mode} on.click={@lamp.mode = choice}>
+            {choice.label}
+          </button>
         }
       </div>
     </Dial>
@@ -53,7 +55,7 @@ pub view Explanations(shown: Plate, lamp: Lamp) {
       <li>
         <MotifBadge plate={shown} band={i}/>
         <div>
-          <strong>"{band.count} {band.motif.plural.lower_ascii()}"</strong>
+          <strong>{wording.band(band)}</strong>
           <small>
             "{wording.advance(band.count, shown.speed, lamp.rate)} a flash, {wording.cause(look)}"
           </small>

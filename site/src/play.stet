@@ -6,8 +6,10 @@ import ./counts { Counts }
 import ./game
 import ./level { Level }
 import ./notebook { Notebook }
-import ./round { Round }
+import ./reveal { Braking, Reveal }
+import ./round { Round, stars_for, three_star_bursts, two_star_bursts }
 import ./stage { Stage }
+import ./stars { Stars }
 
 pub view Play() {
   task deal_first_plate {
@@ -18,13 +20,25 @@ pub view Play() {
 
   round = game.current else return
 
+  if not round.is_stopped {
+    <Investigation round={round}/>
+  } else if game.stop_wheel.running {
+    <Braking round={round}/>
+  } else {
+    <Reveal round={round}/>
+  }
+}
+
+view Investigation(round: Round) {
   <div class="bench">
     <Stage round={round}/>
     <div class="desk">
       <Levels round={round}/>
+      <p class="hint">{briefing(round.puzzle.level)}</p>
       <Counts round={round}/>
       <Chart round={round}/>
-      <Notebook round={round}/>
+      <Brake round={round}/>
+      <Notebook round={round} showing={game.shown_rate} on.watch={game.fire(value)}/>
     </div>
   </div>
 }
@@ -59,5 +73,32 @@ view Levels(round: Round) {
     <button class="ghost small" on.click={change_plate(round.puzzle.level)}>
       <Icon name={icons.shuffle}/>"New plate"
     </button>
+  </div>
+}
+
+table briefing(level: Level) -> Str {
+  :saucer  => "Start here. There's just one moon, so it shows what the wheel itself seems to do."
+  :tea     => "There's no lone mark now, so any standstill may be a false one."
+  :dinner  => "This wheel outruns the lamp, so every standstill is a false one."
+  :charger => "Five bands, a faster wheel, and a worn lamp with only eight rates left."
+}
+
+view Brake(round: Round) {
+  <div class="brake">
+    <Stars earned={stars_for(round.bursts.size)}/>
+    <p class="hint">
+      <strong>{round.bursts.size.with_noun("burst", "bursts")}</strong>
+      "Solve it within {three_star_bursts} for three stars, or {two_star_bursts} for two."
+    </p>
+    <button
+      class.primary={round.is_answered()}
+      disabled={not round.is_answered()}
+      on.click={game.stop_wheel()}
+    >
+      "Stop the wheel"
+    </button>
+    if not round.is_answered() {
+      <small class="hint">"Name every count and the speed first."</small>
+    }
   </div>
 }

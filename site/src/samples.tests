@@ -1,6 +1,6 @@
 // Plates and steps for the other tests to use.
 import json
-import test_tabs { BrowserTab, open_blank_tab }
+import test_tabs { BrowserTab, open_blank_tab, wait }
 import ./level { Level }
 import ./progress { Progress }
 import ./plate { Band, Motif, Plate }
@@ -34,4 +34,19 @@ pub fn open_tea_plate() -> BrowserTab { open_round(round_of(:tea, 30, [3, 4, 7])
 pub fn fire_at(tab: BrowserTab, rate: Rate) {
   tab.type("Flash rate", "{rate - 12}")
   tab.click("Fire a burst")
+}
+
+// The tea plate after this many bursts, with the right answer written down.
+pub fn solved_round(bursts: Int) -> Round {
+  var round = round_of(:tea, 30, [3, 4, 7])
+  for rate in 20..20 + bursts { round.fire(rate) }
+  for band, count in [3, 4, 7] { round.name_count(band, count) }
+  round.name_speed(30)
+  round
+}
+
+pub fn stop_wheel(tab: BrowserTab) {
+  tab.set_frame_rate(4)
+  tab.click("Stop the wheel")
+  wait(3s)
 }

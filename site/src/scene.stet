@@ -38,6 +38,19 @@ pub fn spinning(plate: Plate, swirl: F64) -> Scene {
   }
 }
 
+// The wheel as it runs down, from a blur when `progress` is 0 to a standstill when it's 1. This
+// comes after the answer is in, so it's for show and isn't evidence.
+pub fn slowing(plate: Plate, progress: F64) -> Scene {
+  left = 1.0 - progress
+  smear = (2.0 * left - 0.8).clamp(0.0, 1.0)
+  rings = plate.bands.map(band => {
+    places = spaced_evenly(band.count, -1.5 * left * left * left)
+    Ring { motif: band.motif, places, strength: 1.0 - smear, smear }
+  })
+
+  Scene { ware: plate.ware, rings, swirl: -30.0 * left }
+}
+
 pub fn flashed(plate: Plate, rate: Rate, flash: Flash) -> Scene {
   rings = plate.bands.map(band => flashed_ring(band, plate.speed, rate, flash))
   Scene { ware: plate.ware, rings, is_lamp_on: true, swirl: F64(flash) }

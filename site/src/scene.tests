@@ -43,3 +43,5 @@ test "pins stay still on a doubled band, and a blur has none" {
   rings = flashed(plate_of(30, [2, 3]), 24, each(0, 1)).with_pins([2, 3]).rings
   expect degrees(rings[0].pins) == [0.0, 180.0] and rings[1].pins.is_empty()
 }
+
+expect slowing(plate_of(30, [3, 4]), 1.0) == at_rest(plate_of(30, [3, 4]))

@@ -1,6 +1,11 @@
 // The page's words for what the lamp shows.
-import ./plate { Plate }
+import ./plate { Band, Plate }
 import ./strobe { Count, Look, Rate, Speed }
+
+// This gives "7 swallows", or "1 moon".
+pub fn band(of: Band) -> Text {
+  of.count.with_noun(of.motif.name, of.motif.plural.lower_ascii())
+}
 
 pub table look_name(look: Look) -> Str {
   :frozen   => "Frozen"

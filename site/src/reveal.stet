@@ -1,0 +1,101 @@
+// The end of a round: the wheel runs down, and the answer is checked against the plate.
+import icons { Icon }
+import ./badges { MotifBadge }
+import ./game
+import ./notebook { Notebook }
+import ./open_lamp { Explanations, Lamp, OpenStage }
+import ./round { Round, stars_for }
+import ./scene
+import ./stars { Stars }
+import ./wheel { Wheel }
+import ./wording
+
+pub view Braking(round: Round) {
+  <div class="bench">
+    <div class="stage" id="stage">
+      <Wheel
+        scene={scene.slowing(round.puzzle.plate, game.braked)}
+        label="The plate, slowing down"
+      />
+    </div>
+    <div class="desk"><h2 class="muted">"The wheel runs down…"</h2></div>
+  </div>
+}
+
+pub view Reveal(round: Round) {
+  var lamp = Lamp {}
+
+  <div class="bench">
+    <OpenStage shown={round.puzzle.plate} lamp={edit @lamp}/>
+    <div class="desk">
+      <Verdict round={round}/>
+      <Marks round={round}/>
+      <div class="row">
+        <button class="primary" on.click={game.deal(round.puzzle.level)}>"Spin another"</button>
+        if round.is_won() and round.puzzle.level.next() is some(harder) {
+          <button on.click={game.deal(harder)}>"Move up to a {harder.title.lower_ascii()}"</button>
+        }
+      </div>
+      if @lamp.mode == :strobed {
+        <Explanations shown={round.puzzle.plate} lamp={@lamp}/>
+      } else {
+        <p class="hint">
+          "The lamp is free now. Turn its dial to see why each band looked as it did."
+        </p>
+      }
+      if not round.bursts.is_empty() {
+        <Notebook
+          round={round}
+          showing={if @lamp.mode == :strobed { @lamp.rate } else { none }}
+          on.watch={@lamp = open_lamp.lit_at(value)}
+        />
+      }
+    </div>
+  </div>
+}
+
+view Verdict(round: Round) {
+  bursts = round.bursts.size
+
+  <div class="spread">
+    <h2 tabindex="-1" autofocus>
+      if round.is_won() {
+        "Solved in {bursts.with_noun("burst", "bursts")}"
+      } else {
+        "The lamp fooled you"
+      }
+    </h2>
+    if round.is_won() { <Stars earned={stars_for(bursts)}/> }
+  </div>
+}
+
+view Marks(round: Round) {
+  plate = round.puzzle.plate
+
+  <ul class="bands marks" aria-label="Your answer, checked">
+    <Mark
+      truth="{plate.speed} turns a second"
+      named={round.speed}
+      is_right={round.has_right_speed()}
+    >
+      <span class="motif gauge"><Icon name={icons.gauge}/></span>
+    </Mark>
+    for i, band in plate.bands key i {
+      <Mark truth={wording.band(band)} named={round.counts[i]} is_right={round.has_right_count(i)}>
+        <MotifBadge plate={plate} band={i}/>
+      </Mark>
+    }
+  </ul>
+}
+
+view Mark(truth: Str, named: Int?, is_right: Bool, children: view()) {
+  <li>
+    children()
+    <div><strong>{truth}</strong></div>
+    if is_right {
+      <span class="success"><Icon name={icons.check}/>" Right"</span>
+    } else if named is some(number) {
+      <span class="danger"><Icon name={icons.x}/>" You said {number}"</span>
+    }
+  </li>
+}
