@@ -35,6 +35,7 @@ main [role=tabpanel] { margin: 0; padding: 0 }
 .stage .wheel { max-width: max(16rem, 100dvh - 14rem) }
 .caption { position: absolute; top: 0; left: 0; margin: 0; color: var(--muted-foreground); font-size: 0.8rem; line-height: 1.35 }
 .caption strong { display: block; color: var(--foreground) }
+.fire { min-width: 8.75rem }
 
 .desk { display: grid; grid-template-columns: minmax(0, 1fr); gap: 1.1rem }
 .desk :is(h2, h3, p) { margin: 0 }
@@ -58,10 +59,11 @@ main [role=tabpanel] { margin: 0; padding: 0 }
 .bands li > div { flex: 1 }
 .bands small { display: block; color: var(--muted-foreground) }
 
+.notebook { --background: transparent }
 .notebook :is(th, td) { padding: 0.25rem 0.4rem; vertical-align: middle }
-.notebook :is(th, td):first-child:not([colspan]) { width: 5rem; text-align: center }
+.notebook :is(th, td):first-child { width: 5rem; text-align: center }
 
-.motif { flex: none; width: 2.4rem; height: 2.4rem }
+.motif { flex: none; width: var(--motif-size, 2.4rem); aspect-ratio: 1 }
 .gauge { display: grid; place-items: center; border-radius: 50%; background: var(--secondary); font-size: 1.3rem }
 
 .brake { display: flex; flex-wrap: wrap; align-items: center; justify-content: end; gap: 0.2rem 0.9rem; padding: 0.6rem 0.9rem; border: 1px solid var(--border); border-radius: 0.75rem; background: var(--card) }
@@ -85,5 +87,12 @@ h2:focus-visible { outline: none }
 @media (width < 56rem) {
   .bench { grid-template-columns: minmax(0, 36rem); justify-content: center }
   .stage { position: static }
+  .caption { position: static; display: flex; gap: 0.5rem }
   .desk h2 { font-size: 1.6rem }
+}
+
+@media (width < 36rem) {
+  .notebook :is(th, td) { padding-inline: 0.1rem; font-size: 0.72rem; text-align: center }
+  .notebook :is(th, td):first-child { width: 3.6rem }
+  .notebook .seen { flex-direction: column; gap: 0.1rem; font-size: 0.68rem }
 }

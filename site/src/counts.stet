@@ -28,8 +28,7 @@ view BandCard(round: Round, band: Size) {
   name = plate.bands[band].motif.plural
 
   <li class="band-card">
-    <MotifBadge plate={plate} band={band}/>
-    <strong>{name}</strong>
+    <strong><MotifBadge plate={plate} band={band}/>{name}</strong>
     <select
       aria-label="Count of {name.lower_ascii()}"
       value="{round.counts[band] else 0}"

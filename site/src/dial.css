@@ -1,6 +1,6 @@
 .dial {
   width: 100%;
-  padding: 0.8rem 1rem 0.7rem;
+  padding: 0.8rem min(1rem, 3vw) 0.7rem;
   border: 1px solid var(--border);
   border-radius: 1rem;
   background: var(--card);

@@ -30,26 +30,25 @@ pub view Notebook(round: Round, showing: Rate?, on.watch: Rate) {
 
   <section class="step notebook">
     <h3>"Notebook"</h3>
-    <data_table.Table
-      table={@table}
-      label="Bursts"
-      empty="Each burst that you fire is written down here."
-      cards={false}
-    >
-      view cell(entry, field) {
-        if @shown.bands.find_where(band => band.motif.name == field) is some(band) {
-          <LookBadge look={@shown.sighting(band, entry.rate).look}/>
-        } else {
-          <button
-            class="small ghost"
-            aria-label="Watch {entry.rate} again"
-            aria-pressed={showing == entry.rate}
-            on.click={watch_again(entry.rate)}
-          >
-            <Icon name={icons.play}/>"{entry.rate}"
-          </button>
+    if @entries.is_empty() {
+      <p class="hint">"Each burst that you fire is written down here."</p>
+    } else {
+      <data_table.Table table={@table} label="Bursts" cards={false}>
+        view cell(entry, field) {
+          if @shown.bands.find_where(band => band.motif.name == field) is some(band) {
+            <LookBadge look={@shown.sighting(band, entry.rate).look}/>
+          } else {
+            <button
+              class="small ghost"
+              aria-label="Watch {entry.rate} again"
+              aria-pressed={showing == entry.rate}
+              on.click={watch_again(entry.rate)}
+            >
+              <Icon name={icons.play}/>"{entry.rate}"
+            </button>
+          }
         }
-      }
-    </data_table.Table>
+      </data_table.Table>
+    }
   </section>
 }

@@ -126,7 +126,10 @@ fn paint_smear(pen: Pen, track: Track, inks: Inks, smear: F64, swirl: F64) {
 fn paint_motifs(pen: Pen, track: Track, inks: Inks, glaze: Str, ring: Ring) {
   shape = artwork.shape(ring.motif)
   (body, accent, lines) = (Path2D(shape.body), Path2D(shape.accent), Path2D(shape.lines))
-  scale = min(track.width * 0.88, track.radius * 0.62) / artwork.motif_size
+
+  // A crowd of ghosts is drawn smaller, since they'd be hard to count if they overlapped.
+  room = tau * track.radius / F64(max(ring.places.size, 10))
+  scale = min(track.width * 0.88, room) / artwork.motif_size
   for place in ring.places {
     pen.save()
     pen.rotate(place * tau)

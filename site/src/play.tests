@@ -1,5 +1,5 @@
 import test_tabs { css, open_tab, wait }
-import ./samples { fire_at, open_tea_plate }
+import ./samples { fire_at, open_round, open_tea_plate, round_of }
 
 with test_tabs
 
@@ -83,4 +83,13 @@ test "the game goes on when nothing can be saved" {
   tab.click("Play")
   for rate in [20, 21] { fire_at(tab, rate) }
   expect tab.count(entries) == 2
+}
+
+test "the largest plate and its notebook fit a phone" {
+  tab = open_round(round_of(:charger, 58, [3, 6, 5, 12, 16]))
+  tab.resize(375, 700)
+  tab.click("Fire a burst")
+  expect not tab.overflows_horizontally(css("html"))
+  expect tab.bounding_box(css(".notebook table")).width <= 375.0 - 32.0
+  expect not tab.bounding_box(css(".caption")).overlaps(tab.bounding_box(css("h1")))
 }

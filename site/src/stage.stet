@@ -23,7 +23,7 @@ pub view Stage(round: Round) {
       tried={round.bursts}
       on.tune={game.tune(value)}
     >
-      <button class="primary" style.min-width="9.5rem" on.click={game.fire(game.tuned_rate)}>
+      <button class="primary fire" on.click={game.fire(game.tuned_rate)}>
         <Icon name={icons.zap}/>
         if round.bursts.has(game.tuned_rate) { "Watch again" } else { "Fire a burst" }
       </button>
