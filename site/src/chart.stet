@@ -26,26 +26,18 @@ pub view Chart(round: Round) {
         "Cross out for me"
       </label>
     </div>
-    <div class="chart" class.large={@speeds.size > 40} role="group" aria-label="Speeds">
+    <div class="chart" class.large={@speeds.size > 40} role="radiogroup" aria-label="Speeds">
       for speed in @speeds {
-        is_possible = @possible.has(speed)
-        is_named = round.speed == speed
-        <button
-          class="plain"
-          class.possible={is_possible}
-          aria-label={if is_possible { "Speed {speed}" } else { "Speed {speed}, crossed out" }}
-          aria-pressed={is_named}
-          on.click={game.name_speed(speed)}
-        >
-          "{speed}"
-        </button>
+        <Cell speed={speed} is_possible={@possible.has(speed)} is_named={round.speed == speed}/>
       }
     </div>
     <div class="reasoning hint" aria-live="polite">
       if not game.is_helped {
         <p>"A band freezes when its count × the speed is a multiple of the flash rate."</p>
-      } else if @known.is_empty() {
+      } else if round.bursts.is_empty() {
         <p>"Fire a burst and count a band. Speeds that don't fit will be crossed out."</p>
+      } else if @known.is_empty() {
+        <p>"Now count a band that you can see. If they're all a blur, try another rate."</p>
       } else {
         <Standing possible={@possible} round={round}/>
         if round.speed is some(speed) {
@@ -54,6 +46,19 @@ pub view Chart(round: Round) {
       }
     </div>
   </section>
+}
+
+view Cell(speed: Speed, is_possible: Bool, is_named: Bool) {
+  <label class.possible={is_possible}>
+    <input
+      type="radio"
+      name="speed"
+      aria-label={if is_possible { "Speed {speed}" } else { "Speed {speed}, crossed out" }}
+      checked={is_named}
+      on.change={game.name_speed(speed)}
+    />
+    "{speed}"
+  </label>
 }
 
 view Standing(possible: List<Speed>, round: Round) {

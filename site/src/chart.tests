@@ -59,3 +59,13 @@ test "the help can be turned off, and stays off" {
   tab.reload()
   expect tab.count(possible) == 40 and not tab.is_checked("Cross out for me")
 }
+
+test "the arrow keys move through the speeds, and a new plate starts with none named" {
+  tab = open_tea_plate()
+  tab.click("Speed 29")
+  tab.press("right")
+  tab.reload()
+  expect tab.is_checked("Speed 30")
+  tab.click("New plate")
+  expect not tab.is_checked("Speed 30")
+}
