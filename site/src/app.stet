@@ -1,6 +1,7 @@
 import site
 import widgets/dialog
 import widgets/tabs
+import ./cabinet { Cabinet }
 import ./game
 import ./lesson { Lesson }
 import ./play { Play }
@@ -10,6 +11,7 @@ const config = site.Config { base: "./" }
 table Screen | title: Str {
   lesson     | "The trick"
   play       | "Play"
+  cabinet    | "Cabinet"
 }
 
 // Someone who has played before goes straight back to their plate.
@@ -34,6 +36,7 @@ view Page() {
         match @screen {
           :lesson => <Lesson on.play={start_playing()}/>
           :play => <Play/>
+          :cabinet => <Cabinet on.play={start_playing()}/>
         }
       </tabs.Panel>
     </main>

@@ -13,6 +13,7 @@ const braking_ms = 2400.0
 live saved = storage.slot("progress", Progress {})
 pub live current = @saved.value.round
 pub live is_helped = @saved.value.is_helped
+pub live trophies = @saved.value.trophies
 
 var wanted_rate: Rate = 24
 var watched_rate: Rate? = none
@@ -76,7 +77,7 @@ pub fn set_helped(wanted: Bool) { @saved.change(it => it.is_helped = wanted) }
 pub action stop_wheel() {
   restart if running
 
-  change_round(it => it.stop())
+  @saved.change(it => it.stop_wheel())
   fire.stop()
   Window.scroll_into_view("top")
   if frames.prefers_stillness() { return }

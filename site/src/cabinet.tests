@@ -1,0 +1,43 @@
+import json
+import test_tabs { css, open_tab }
+import ./progress { Progress }
+import ./samples { open_round, plate_of, solved_round, stop_wheel }
+
+with test_tabs
+
+test "a solved plate is kept once, even if the page is reloaded while the wheel runs down" {
+  tab = open_round(solved_round(4))
+  tab.click("Stop the wheel")
+  tab.reload()
+  tab.click("Spin another")
+  tab.click("Cabinet")
+  expect tab.texts(css(".totals")) == ["1 plate, 2 stars"]
+  expect tab.texts(css(".shelves li")) == ["Delft tea plate 30 turns a second, 4 bursts"]
+  expect tab.name_of(css("canvas")) == "3 tulips, 4 fish, 7 swallows"
+}
+
+test "a plate that fooled the player isn't kept" {
+  tab = open_round(solved_round(1))
+  tab.click("Speed 50")
+  stop_wheel(tab)
+  tab.click("Cabinet")
+  expect tab.texts(css(".totals")) == ["0 plates, 0 stars"]
+  tab.click("Go to the wheel")
+  expect tab.is_visible("Spin another")
+}
+
+test "the oldest of thirteen plates is on a second page" {
+  trophies = List.filled_by(13, i => Trophy {
+    level: :tea,
+    plate: plate_of(20 + i, [3, 4, 7]),
+    bursts: 1 + i,
+  })
+
+  tab = open_tab("/")
+  tab.store(:local, "progress", json.encode(Progress { trophies }))
+  tab.click("Cabinet")
+  expect tab.texts(css(".totals")) == ["13 plates, 21 stars"]
+  expect tab.count(css(".shelves li")) == 12
+  tab.click(css("nav button", text: "2"))
+  expect tab.texts(css(".shelves li")) == ["Delft tea plate 20 turns a second, 1 burst"]
+}
