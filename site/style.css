@@ -7,6 +7,9 @@
   --font-size: 15px;
   --font-heading: "Iowan Old Style", "Palatino Linotype", Palatino, "Liberation Serif", serif;
   --gilt: #e9c46a;
+}
+
+:root:has(.dark) {
   --card: #151c2c;
   --border: #2a3449;
   --background: #0c111d;

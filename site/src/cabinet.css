@@ -15,5 +15,4 @@ li { display: grid; align-content: start; justify-items: center; margin: 0; text
   margin-bottom: 0.5rem;
   padding-inline: 10%;
   border-bottom: 0.6rem solid #5a3d24;
-  box-shadow: 0 0.6rem 0.6rem -0.4rem #000;
 }

@@ -67,7 +67,7 @@ view Standing(possible: List<Speed>, round: Round) {
       0 => <span class="danger">
         "No speed fits, so a count is wrong. Was a pale band doubled or tripled?"
       </span>
-      1 if round.counts.has(none) => {
+      1 if round.has_unseen_band() => {
         "If your counts are right, only {possible[0]} fits. "
         "To see a band that's still a blur, try a rate that divides the speed, or nearly does."
       }

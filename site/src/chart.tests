@@ -30,10 +30,13 @@ test "the chart crosses speeds out, and forecasts what the next burst would tell
   expect tab.texts(possible) == ["30", "42", "54"]
 
   fire_at(tab, 20)
-  expect tab.has_text(reasoning, "only 30 fits. To see a band that's still a blur")
-  tab.type("Count of tulips", "3")
-  tab.type("Count of swallows", "7")
   expect tab.texts(reasoning) == ["If your counts are right, only 30 fits."]
+}
+
+test "once the speed is known, there's advice on a band that has always been a blur" {
+  tab = open_with_fish_counted()
+  fire_at(tab, 29)
+  expect tab.has_text(reasoning, "only 30 fits. To see a band that's still a blur")
 }
 
 test "a speed that's crossed out says why" {

@@ -15,5 +15,5 @@ ul { display: flex; flex-wrap: wrap; gap: 0.4rem; margin: 0; padding: 0; list-st
 
 strong { display: flex; align-items: center; gap: 0.3rem; font-size: 0.82rem }
 select { width: 4.6rem; font-weight: 700 }
-p { display: grid; place-content: center; justify-items: center; min-height: 2.3rem; line-height: 1.3 }
+.band-card p { display: grid; place-content: center; justify-items: center; min-height: 2.3rem; line-height: 1.3 }
 small { color: var(--muted-foreground); font-size: 0.75rem }

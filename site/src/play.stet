@@ -77,7 +77,7 @@ view Levels(round: Round) {
 }
 
 table briefing(level: Level) -> Str {
-  :saucer  => "Start here. There's just one moon, so it shows what the wheel itself seems to do."
+  :saucer  => "Pick a flash rate and fire a burst. This plate has just one moon, to get you started."
   :tea     => "There's no lone mark now, so any standstill may be a false one."
   :dinner  => "This wheel outruns the lamp, so every standstill is a false one."
   :charger => "Five bands, a faster wheel, and a worn lamp with only eight rates left."

@@ -35,6 +35,11 @@ pub fn Round.fire(edit self, rate: Rate) {
   @bursts.push(rate)
 }
 
+pub fn Round.has_unseen_band(self) -> Bool {
+  speed = @puzzle.plate.speed
+  @puzzle.plate.bands.any(band => @bursts.all(rate => strobe.look(band.count, speed, rate) == :blurred))
+}
+
 pub fn Round.name_count(edit self, band: Size, count: Count?) {
   require band < @counts.size
   claim if old @is_stopped { identical(self, old self) } else { @counts[band] == count }
