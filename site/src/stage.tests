@@ -1,19 +1,24 @@
 // These read the canvas's pixels, to check that the picture itself is the evidence it should be.
 import math { tau }
-import test_tabs { BrowserTab, css, wait }
+import test_tabs { BrowserTab, TestColor, css, wait }
 import ./samples { fire_at, open_round, open_tea_plate, round_of }
 
 with test_tabs
 
 const canvas = css("canvas")
 
-// What's painted on the middle band of three, at each of these angles clockwise from the top.
-fn paint_at(tab: BrowserTab, degrees: [Int]) -> List<Text> {
+// The plate's radius is 100 and the wheel's is 108. Angles go clockwise from the top.
+fn color_on_plate(tab: BrowserTab, radius: F64, degree: Int) -> TestColor {
   half = tab.bounding_box(canvas).width / 2.0
-  radius = half * 58.5 / 108.0  // This runs along a fish's back, clear of its scales.
+  reach = half * radius / 108.0
+  angle = F64(degree) / 360.0 * tau
+  tab.color_at(canvas, half + reach * angle.sin(), half - reach * angle.cos())
+}
+
+// What's painted on the middle band of three, along a fish's back and clear of its scales.
+fn paint_at(tab: BrowserTab, degrees: [Int]) -> List<Text> {
   degrees.map(degree => {
-    angle = F64(degree) / 360.0 * tau
-    red = tab.color_at(canvas, half + radius * angle.sin(), half - radius * angle.cos()).r
+    red = color_on_plate(tab, 58.5, degree).r
     if red < 100 { "solid" } else if red < 180 { "pale" } else { "bare" }
   })
 }
@@ -41,6 +46,24 @@ test "fish that crawl backward step counterclockwise" {
   fire_at(tab, 36)
   wait(180ms)  // By now they've taken two steps of 10°.
   expect paint_at(tab, [340, 0, 20]) == ["solid", "bare", "bare"]
+}
+
+test "a slow screen shows each flash in turn" {
+  tab = open_round(round_of(:tea, 38, [2, 3, 7]))
+  tab.set_frame_rate(4)
+  fire_at(tab, 36)
+  for place in [0, 20, 40, 60] {
+    expect paint_at(tab, [place - 20, place, place + 20]) == ["bare", "solid", "bare"]
+    wait(250ms)  // That's one frame, and nearly four flashes' worth of time.
+  }
+}
+
+test "a count puts that many pins round its band" {
+  tab = open_tea_plate()
+  fire_at(tab, 24)
+  tab.type("Count of fish", "3")
+  is_pinned = [0, 90, 120, 180, 240].map(degree => color_on_plate(tab, 68.8, degree).b < 80)
+  expect is_pinned == [true, false, true, false, true]
 }
 
 test "a burst ends on the same picture at any refresh rate" {
