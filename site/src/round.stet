@@ -37,7 +37,9 @@ pub fn Round.fire(edit self, rate: Rate) {
 
 pub fn Round.has_unseen_band(self) -> Bool {
   speed = @puzzle.plate.speed
-  @puzzle.plate.bands.any(band => @bursts.all(rate => strobe.look(band.count, speed, rate) == :blurred))
+  @puzzle.plate.bands.any(
+    band => @bursts.all(rate => strobe.look(band.count, speed, rate) == :blurred)
+  )
 }
 
 pub fn Round.name_count(edit self, band: Size, count: Count?) {
