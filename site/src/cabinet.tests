@@ -13,6 +13,7 @@ test "a solved plate is kept once, even if the page is reloaded while the wheel 
   tab.click("Cabinet")
   expect tab.texts(css(".totals")) == ["1 plate, 2 stars"]
   expect tab.texts(css(".shelves li")) == ["Delft tea plate 30 turns a second, 4 bursts"]
+  expect tab.count(css(".shelves .earned")) == 2
   expect tab.name_of(css("canvas")) == "3 tulips, 4 fish, 7 swallows"
 }
 
