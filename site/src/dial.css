@@ -19,6 +19,6 @@ input { display: block; width: 100%; margin: 0.4rem 0 0 }
 .notches .tuned { color: var(--gilt); font-weight: 700 }
 .notches .tried::after { content: ""; position: absolute; width: 4px; height: 4px; margin-top: 1.05rem; border-radius: 50%; background: var(--gilt) }
 
-@media (width < 36rem) {
+@media (width < 36rem), (56rem <= width < 68rem) {
   .crowded span:nth-child(even) { color: transparent }
 }

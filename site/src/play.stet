@@ -43,22 +43,16 @@ view Investigation(round: Round) {
   </div>
 }
 
+fn confirm_leaving() -> Bool {
+  detail = "Its notebook will be thrown away."
+  await dialog.confirm("Leave this plate unsolved?", detail: detail, accept: "Leave it")
+}
+
 view Levels(round: Round) {
   action change_plate(level: Level) {
     skip if running
 
-    if not round.bursts.is_empty() and not round.is_stopped {
-      detail = "Its notebook will be thrown away."
-      if not await dialog.confirm(
-        "Leave this plate unsolved?",
-        detail: detail,
-        accept: "Leave it",
-      ) {
-        return
-      }
-    }
-
-    game.deal(level)
+    if round.bursts.is_empty() or await confirm_leaving() { game.deal(level) }
   }
 
   <div class="spread">
