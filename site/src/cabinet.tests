@@ -17,6 +17,25 @@ test "a solved plate is kept once, even if the page is reloaded while the wheel 
   expect tab.name_of(css("canvas")) == "3 tulips, 4 fish, 7 swallows"
 }
 
+test "a plate that's solved in one of two tabs joins the older ones, once" {
+  older = Trophy { level: :saucer, plate: plate_of(17, [1, 4, 9]), bursts: 6 }
+  tab = open_tab("/")
+  tab.store(:local, "progress", json.encode(Progress { round: solved_round(2), trophies: [older] }))
+  tab.click("Play")
+  before = tab.stored(:local, "progress")
+  tab.click("Stop the wheel")
+  after = tab.stored(:local, "progress")
+
+  // This tab was asleep, and hasn't heard that the wheel was stopped.
+  tab.store(:local, "progress", before)
+  tab.reload()
+  tab.store(:local, "progress", after, is_heard: false)
+  tab.click("Stop the wheel")
+  tab.click("Cabinet")
+  expect tab.texts(css(".shelves li"))
+    == ["Delft tea plate 30 turns a second, 2 bursts", "Delft saucer 17 turns a second, 6 bursts"]
+}
+
 test "a plate that fooled the player isn't kept" {
   tab = open_round(solved_round(1))
   tab.click("Speed 50")

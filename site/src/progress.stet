@@ -23,6 +23,24 @@ pub fn Progress.stop_wheel(edit self) {
   claim @trophies.size
     == old @trophies.size + (if @has_won() and not old @has_won() { 1 } else { 0 })
 
+  // The older plates stay as they were, and the new one is this round's, with all of its bursts.
+  claim (old @trophies).is_prefix_of(@trophies)
+  claim if @has_won() and not old @has_won() {
+    old @round is some(played)
+      and @trophies.last() is some(kept)
+      and kept.level == played.puzzle.level
+      and kept.plate == played.puzzle.plate
+      and kept.bursts == played.bursts.size
+  }
+
+  // The wheel stops if the answer is whole, and that answer is judged as it was given.
+  claim match old @round {
+    some(was) => @round is some(now) and now.is_stop_of(was)
+    none => @round is none
+  }
+
+  claim identical(self, Progress { ..old self, round: @round, trophies: @trophies })
+
   if edit @round is some(playing) {
     if playing.is_stopped { return }
     playing.stop()

@@ -17,10 +17,20 @@ pub type Round {
 }
   claim @counts.size == @puzzle.plate.bands.size
   claim every rate in @bursts { @puzzle.level.rates().has(rate) }
+  // No move swaps the plate or takes a burst back, and none changes a round that's over.
+  claim every method {
+    @puzzle == old @puzzle and (old @bursts).is_prefix_of(@bursts)
+  }
+  claim every method {
+    if old @is_stopped { identical(self, old self) }
+  }
 
 pub Round is Json
 
 pub fn Round.new(take puzzle: Puzzle) -> Round {
+  claim result.puzzle == puzzle and result.bursts.is_empty() and not result.is_stopped
+  claim result.speed is none and every count in result.counts { count is none }
+
   counts: List<Count?> = List.filled(puzzle.plate.bands.size, none)
   Round { puzzle, counts }
 }
@@ -45,22 +55,31 @@ pub fn Round.has_unseen_band(self) -> Bool {
 pub fn Round.name_count(edit self, band: Size, count: Count?) {
   require band < @counts.size
   claim if old @is_stopped { identical(self, old self) } else { @counts[band] == count }
+  claim every other, named in old @counts { other == band or @counts[other] == named }
+  claim identical(self, Round { ..old self, counts: @counts })
 
   if not @is_stopped { @counts[band] = count }
 }
 
 pub fn Round.name_speed(edit self, speed: Speed) {
   claim if old @is_stopped { identical(self, old self) } else { @speed == speed }
+  claim identical(self, Round { ..old self, speed: @speed })
 
   if not @is_stopped { @speed = speed }
 }
 
 pub fn Round.is_answered(self) -> Bool {
+  claim result == not (@speed is none or @counts.has(none))
+
   @speed is not none and @counts.all(count => count is not none)
 }
 
+pub spec fn Round.is_stop_of(self, was: Round) -> Bool {
+  identical(self, Round { ..was, is_stopped: was.is_stopped or was.is_answered() })
+}
+
 pub fn Round.stop(edit self) {
-  claim identical(self, Round { ..old self, is_stopped: old @is_stopped or old @is_answered() })
+  claim @is_stop_of(old self)
 
   if @is_answered() { @is_stopped = true }
 }
