@@ -77,6 +77,15 @@ test "a saved plate that isn't fair is replaced" {
   expect tab.attribute("Saucer", "aria-pressed") == "true"
 }
 
+test "a saved plate with two bands of one count is replaced" {
+  tab = open_tea_plate()
+  saved = tab.stored(:local, "progress") else ""
+  tab.store(:local, "progress", saved.replace(`"count":3`, `"count":4`))
+  tab.reload()
+  tab.click("Play")
+  expect tab.attribute("Saucer", "aria-pressed") == "true"
+}
+
 test "the game goes on when nothing can be saved" {
   tab = open_tab("/")
   tab.set_storage_full(true)

@@ -7,13 +7,32 @@ import ./strobe { Count, Speed }
 
 pub type Puzzle { pub readonly level: Level, pub readonly plate: Plate }
   claim is_fair(@level, @plate)
+  // There are several bands, each with its own count, and its own motif for the page to call it by.
+  claim @plate.bands.size >= 3
+  // allow(slow-guard): there are only eight motifs, so it ends by the ninth band
+  claim every outer, band in @plate.bands {
+    every inner in 0..outer {
+      @plate.bands[inner].count != band.count and @plate.bands[inner].motif != band.motif
+    }
+  }
 
 pub Puzzle is Json
 
 pub fn Puzzle.of(level: Level, take plate: Plate) -> Puzzle? {
-  claim (result is not none) == is_fair(level, plate)
+  claim (result is not none) == (has_varied_bands(plate) and is_fair(level, plate))
+  claim if result is some(puzzle) { puzzle.level == level and puzzle.plate == plate }
 
-  if is_fair(level, plate) { Puzzle { level, plate } } else { none }
+  if has_varied_bands(plate) and is_fair(level, plate) { Puzzle { level, plate } } else { none }
+}
+
+fn has_varied_bands(plate: Plate) -> Bool {
+  for outer, band in plate.bands {
+    for inner in plate.bands[..outer] {
+      if inner.count == band.count or inner.motif == band.motif { return false }
+    }
+  }
+
+  plate.bands.size >= 3
 }
 
 // Some rate tells the plate's speed from each other one, and some rate lets each band be counted.
@@ -61,6 +80,8 @@ pub proof fn only_one_answer_fits(puzzle: Puzzle, rival: Plate) {
 
 // Nearly every plate is fair, so this seldom has to paint a second.
 pub fn deal(level: Level, seed: Int) -> Puzzle {
+  claim result.level == level
+
   var rng = random.new(seed)
   loop {
     if Puzzle.of(level, paint_plate(level, edit rng)) is some(puzzle) { return puzzle }

@@ -23,6 +23,31 @@ test "a plate is refused if its speed isn't one of the level's" {
   expect Puzzle.of(:saucer, plate_of(each(15, 34), [1, 4, 7])) is not none
 }
 
+test "a plate is refused if two of its bands share a count" {
+  counts: List<Count> = each([4, 4, 4], [4, 4, 7], [4, 7, 4], [3, 7, 7])
+  expect is_fair(:tea, plate_of(30, counts))
+  expect Puzzle.of(:tea, plate_of(30, counts)) is none
+}
+
+test "a plate is refused if it has only one or two bands" {
+  few = each(plate_of(30, [4]), plate_of(30, [4, 7]))
+  expect is_fair(:tea, few)
+  expect Puzzle.of(:tea, few) is none
+}
+
+test "a plate is refused if two of its bands share a motif" {
+  var painted = plate_of(30, [3, 4, 7])
+  expect Puzzle.of(:tea, painted) is not none
+  painted.bands[2].motif = :tulip
+  expect Puzzle.of(:tea, painted) is none
+}
+
+// So refusing such plates changes no deal, and can't make anyone's saved round unreadable.
+test "the painter only proposes plates whose bands are varied" (level: Level, seed: Int) {
+  var rng = random.new(seed)
+  expect has_varied_bands(paint_plate(level, edit rng))
+}
+
 test "no two bands of a dealt plate share a count or a motif" (level: Level, seed: Int) {
   bands = deal(level, seed).plate.bands
   expect bands.size == level.count_ranges().size
