@@ -82,7 +82,7 @@ view Standing(possible: List<Speed>, round: Round) {
 
 // Helps to choose the next rate, by showing which of the speeds left it would tell apart.
 view Forecast(possible: List<Speed>, round: Round) {
-  groups = clues.lookalikes(possible, round.counts.filter_map(count => count), game.tuned_rate)
+  groups = clues.lookalikes(possible, round.counts, game.tuned_rate)
 
   "{possible.size} speeds fit. "
   if groups.size == 1 {

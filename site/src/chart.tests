@@ -33,6 +33,22 @@ test "the chart crosses speeds out, and forecasts what the next burst would tell
   expect tab.texts(reasoning) == ["If your counts are right, only 30 fits."]
 }
 
+test "the forecast uses the counts that were written down, even a wrong one" {
+  tab = open_with_fish_counted()
+
+  // The tulips are a blur at 24, as nine of them would be at 30, 42 or 54.
+  tab.type("Count of tulips", "9")
+  expect tab.texts(possible) == ["30", "42", "54"]
+
+  // At 18 nine would freeze at all three speeds, and the fish would only freeze at 54.
+  tab.type("Flash rate", "6")
+  expect tab.texts(css(".group")) == ["30, 42", "54"]
+
+  // At 16 the fish would double at all three, and nine would only crawl at 30.
+  tab.type("Flash rate", "4")
+  expect tab.texts(css(".group")) == ["30", "42, 54"]
+}
+
 test "once the speed is known, there's advice on a band that has always been a blur" {
   tab = open_with_fish_counted()
   fire_at(tab, 29)

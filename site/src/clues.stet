@@ -1,6 +1,8 @@
 // The arithmetic that the speed chart does for the player. It works from what they saw and from the
 // counts that they wrote down, right or wrong, so it knows no more than they do.
 import ./level { Level }
+import ./plate { Plate }
+import ./puzzle
 import ./round { Round }
 import ./strobe { Count, Look, Rate, Speed }
 
@@ -17,7 +19,11 @@ spec fn comes_from(clue: Clue, round: Round) -> Bool {
 }
 
 pub fn gather(round: Round) -> List<Clue> {
+  // No clue is made up, and each burst gives one for each band that has a count.
   claim every clue in result { comes_from(clue, round) }
+  claim every clue: Clue {
+    if comes_from(clue, round) { result.has(clue) }
+  }
 
   var clues = List<Clue>()
   for rate in round.bursts {
@@ -39,18 +45,123 @@ pub fn possible_speeds(level: Level, clues: [Clue]) -> List<Speed> {
   level.speeds().filter(speed => clues.all(clue => clue.allows(speed)))
 }
 
+// At this speed, the bands as they were counted would have looked as they did in each burst.
+spec fn fits_bursts(round: Round, speed: Speed) -> Bool {
+  every rate in round.bursts {
+    every band, named in round.counts {
+      if named is some(count) {
+        strobe.look(count, speed, rate) == round.puzzle.plate.sighting(band, rate).look
+      }
+    }
+  }
+}
+
+// The chart leaves just the speeds that fit every burst.
+pub proof fn fitting_speeds_survive(round: Round, speed: Speed) {
+  spec level = round.puzzle.level
+  claim possible_speeds(level, gather(round)).has(speed)
+    == (level.slowest <= speed <= level.fastest and fits_bursts(round, speed))
+
+  prove every rate in round.bursts {
+    every band, named in round.counts {
+      if named is some(count) {
+        gather(round)
+          .has(Clue { band, count, rate, seen: round.puzzle.plate.sighting(band, rate).look })
+      }
+    }
+  }
+}
+
 // The chart never crosses out the true speed unless the player has miscounted.
 pub proof fn true_speed_survives(round: Round) {
   require every band, named in round.counts { named is none or round.has_right_count(band) }
   claim possible_speeds(round.puzzle.level, gather(round)).has(round.puzzle.plate.speed)
 }
 
+// Nor does it leave any other speed, once the counts are right and every rate has been tried.
+pub proof fn only_true_speed_survives(round: Round, speed: Speed) {
+  require every band in 0..round.counts.size { round.has_right_count(band) }
+  require every rate in round.puzzle.level.rates() { round.bursts.has(rate) }
+  require possible_speeds(round.puzzle.level, gather(round)).has(speed)
+  claim speed == round.puzzle.plate.speed
+
+  fitting_speeds_survive(round, speed)
+  puzzle.only_one_answer_fits(round.puzzle, Plate { ..round.puzzle.plate, speed })
+}
+
+spec fn look_alike(one: Speed, other: Speed, counts: [Count?], rate: Rate) -> Bool {
+  every named in counts {
+    if named is some(count) {
+      strobe.look(count, one, rate) == strobe.look(count, other, rate)
+    }
+  }
+}
+
 // Groups the speeds at which bands of these counts would all look the same in a burst at `rate`.
-pub fn lookalikes(speeds: [Speed], counts: [Count], rate: Rate) -> List<List<Speed>> {
-  var groups = Map<List<Look>, List<Speed>>()
+pub fn lookalikes(speeds: [Speed], counts: [Count?], rate: Rate) -> List<List<Speed>> {
+  // No speed is left out or made up, and no group is empty.
+  claim every speed in speeds {
+    any group in result { group.has(speed) }
+  }
+
+  claim every group in result {
+    not group.is_empty() and every speed in group { speeds.has(speed) }
+  }
+
+  // Two speeds are in the same group just when they'd look alike.
+  claim every i, group in result {
+    every j, other_group in result {
+      every one in group {
+        every other in other_group { (i == j) == look_alike(one, other, counts, rate) }
+      }
+    }
+  }
+
+  var groups = Map<List<Look?>, List<Speed>>()
   for speed in speeds {
-    groups.get_or_insert(counts.map(count => strobe.look(count, speed, rate)), []).push(speed)
+    invariant every looks, group in groups {
+      every member in group { looks_of(counts, member, rate) == looks }
+    }
+
+    groups.get_or_insert(looks_of(counts, speed, rate), []).push(speed)
+  }
+
+  prove every one in speeds {
+    every other in speeds {
+      (looks_of(counts, one, rate) == looks_of(counts, other, rate))
+        == look_alike(one, other, counts, rate)
+    }
   }
 
   groups.values()
+}
+
+fn looks_of(counts: [Count?], speed: Speed, rate: Rate) -> List<Look?> {
+  counts.map(named => named.map(count => strobe.look(count, speed, rate)))
+}
+
+// The forecast comes true. Unless a count is wrong, the burst leaves just the group of speeds that
+// has the wheel's own.
+pub proof fn forecast_comes_true(
+  before: Round,
+  after: Round,
+  rate: Rate,
+  group: List<Speed>,
+  speed: Speed,
+) {
+  spec level = before.puzzle.level
+
+  require every band, named in before.counts { named is none or before.has_right_count(band) }
+  require after.puzzle == before.puzzle and after.counts == before.counts
+  require after.bursts == before.bursts + [rate]
+  require lookalikes(possible_speeds(level, gather(before)), before.counts, rate).has(group)
+  require group.has(before.puzzle.plate.speed)
+
+  claim possible_speeds(level, gather(after)).has(speed) == group.has(speed)
+
+  fitting_speeds_survive(before, speed)
+  fitting_speeds_survive(after, speed)
+  prove fits_bursts(after, speed)
+    == (fits_bursts(before, speed)
+      and look_alike(speed, before.puzzle.plate.speed, before.counts, rate))
 }

@@ -1,4 +1,3 @@
-import ./puzzle
 import ./samples { round_of }
 
 fn speeds_left(round: Round) -> List<Speed> { possible_speeds(round.puzzle.level, gather(round)) }
@@ -30,4 +29,12 @@ test "with every rate tried, just the true speed is left" (level: Level, seed: I
   for rate in level.rates() { round.fire(rate) }
   for i, band in plate.bands { round.name_count(i, band.count) }
   expect speeds_left(round) == [plate.speed]
+}
+
+test "the forecast goes by each band that has a count, and by no other" {
+  speeds: List<Speed> = [24, 30, 36, 48]
+  expect lookalikes(speeds, [none, none, none], 16) == [[24, 30, 36, 48]]
+  expect lookalikes(speeds, [none, 4, none], 16) == [[24, 36, 48], [30]]
+  expect lookalikes(speeds, [none, 4, 6], 16) == [[24, 48], [30], [36]]
+  expect lookalikes([], [3, 4, 7], 16).is_empty()
 }
