@@ -2,11 +2,17 @@ import site
 import widgets/dialog
 import widgets/tabs
 import ./cabinet { Cabinet }
+import ./frames
 import ./game
 import ./lesson { Lesson }
 import ./play { Play }
+import ./wheel
 
 const config = site.Config { base: "./" }
+
+// Nothing else moves with the screen's frames, and the wheel only runs down after the answer is in.
+// Wheel is let off because any call of the browser's own API counts, and it has to paint.
+claim never uses Window.next_frame except [frames.play, game.stop_wheel, wheel.Wheel]
 
 table Screen | title: Str {
   lesson     | "The trick"

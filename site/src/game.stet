@@ -19,6 +19,8 @@ var wanted_rate: Rate = 24
 var watched_rate: Rate? = none
 pub var flash = last_flash_of_burst
 
+tested claim fire.running or @flash == last_flash_of_burst
+
 // How far the wheel has run down, from 0 to 1.
 pub var braked = 0.0
 
@@ -79,6 +81,7 @@ pub action stop_wheel() {
 
   @saved.change(it => it.stop_wheel())
   fire.stop()
+  @flash = last_flash_of_burst  // That's the one to hold, even if a burst was just cut short.
   Window.scroll_into_view("top")
   if frames.prefers_stillness() { return }
 

@@ -18,6 +18,12 @@ pub fn Playback.advance(edit self, micros: u32) {
   claim @flash == old @flash or @flash == old @flash + 1
   claim if micros >= flash_micros { @flash == old @flash + 1 }
 
+  // A shorter frame's time all counts, so a fast screen neither hurries a burst nor stalls it.
+  claim if micros < flash_micros {
+    @flash * flash_micros + @waited_micros
+      == old @flash * flash_micros + old @waited_micros + micros
+  }
+
   @waited_micros += min(Int(micros), flash_micros)
   if @waited_micros >= flash_micros {
     @waited_micros -= flash_micros

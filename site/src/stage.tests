@@ -1,26 +1,45 @@
 // These read the canvas's pixels, to check that the picture itself is the evidence it should be.
+import json
 import math { tau }
 import test_tabs { BrowserTab, TestColor, css, wait }
-import ./samples { fire_at, open_round, open_tea_plate, round_of }
+import ./progress { Progress }
+import ./samples { fire_at, open_round, open_tea_plate, round_of, solved_round, stop_wheel }
 
 with test_tabs
 
 const canvas = css("canvas")
 
 // The plate's radius is 100 and the wheel's is 108. Angles go clockwise from the top.
-fn color_on_plate(tab: BrowserTab, radius: F64, degree: Int) -> TestColor {
+fn colors_on_plate(tab: BrowserTab, radius: F64, degrees: [Int]) -> List<TestColor> {
   half = tab.bounding_box(canvas).width / 2.0
   reach = half * radius / 108.0
-  angle = F64(degree) / 360.0 * tau
-  tab.color_at(canvas, half + reach * angle.sin(), half - reach * angle.cos())
+  degrees.map(degree => {
+    angle = F64(degree) / 360.0 * tau
+    tab.color_at(canvas, half + reach * angle.sin(), half - reach * angle.cos())
+  })
 }
 
 // What's painted on the middle band of three, along a fish's back and clear of its scales.
 fn paint_at(tab: BrowserTab, degrees: [Int]) -> List<Text> {
-  degrees.map(degree => {
-    red = color_on_plate(tab, 58.5, degree).r
-    if red < 100 { "solid" } else if red < 180 { "pale" } else { "bare" }
+  colors_on_plate(tab, 58.5, degrees).map(color => {
+    if color.r < 100 { "solid" } else if color.r < 180 { "pale" } else { "bare" }
   })
+}
+
+fn solid_among(tab: BrowserTab, degrees: [Int]) -> List<Int> {
+  var solid = List<Int>()
+  for i, paint in paint_at(tab, degrees) {
+    if paint == "solid" { solid.push(degrees[i]) }
+  }
+
+  solid
+}
+
+// A plain `wait` may run two frames. A hidden tab has none, and gets just one when it's shown.
+fn show_frame_after(tab: BrowserTab, gap: Duration) {
+  tab.hide()
+  wait(gap)
+  tab.show()
 }
 
 test "four frozen fish stay a quarter of a turn apart" {
@@ -58,11 +77,47 @@ test "a slow screen shows each flash in turn" {
   }
 }
 
+test "a whole burst shows each flash in turn, however uneven the frames are" {
+  set_time_limit(2m)
+
+  // These three fish gain 20° at each flash, so they come round to the top at every sixth.
+  places = [0, 20, 40, 60, 80, 100]
+  tab = open_round(round_of(:tea, 38, [2, 3, 7]))
+  fire_at(tab, 36)
+
+  var pictures: List<List<Int>> = [solid_among(tab, places)]
+  for _ in 0..7 {
+    for gap in [17ms, 500ms, 4ms, 65ms, 66ms, 67ms, 33ms, 133ms, 2h] {
+      show_frame_after(tab, gap)
+      picture = solid_among(tab, places)
+      if pictures.last() != picture { pictures.push(picture) }
+    }
+  }
+
+  expect tab.has_text(css(".caption"), "Last flash, held")
+  expect pictures.size == 46
+  for flash, picture in pictures { expect picture == [places[flash % 6]] }
+}
+
+test "a burst that's cut short doesn't change which flash is held of the next plate" {
+  tab = open_round(solved_round(0))
+  fire_at(tab, 36)
+  wait(180ms)
+  stop_wheel(tab)
+
+  // Another tab deals a plate and fires at it. After 45 steps of 10°, a fish is at 90°.
+  var round = round_of(:tea, 37, [2, 3, 7])
+  round.fire(36)
+  tab.store(:local, "progress", json.encode(Progress { round }))
+  expect tab.has_text(css(".caption"), "Last flash, held")
+  expect paint_at(tab, [20, 90]) == ["bare", "solid"]
+}
+
 test "a count puts that many pins round its band" {
   tab = open_tea_plate()
   fire_at(tab, 24)
   tab.type("Count of fish", "3")
-  is_pinned = [0, 90, 120, 180, 240].map(degree => color_on_plate(tab, 68.8, degree).b < 80)
+  is_pinned = colors_on_plate(tab, 68.8, [0, 90, 120, 180, 240]).map(color => color.b < 80)
   expect is_pinned == [true, false, true, false, true]
 }
 
