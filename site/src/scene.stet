@@ -51,7 +51,46 @@ pub fn slowing(plate: Plate, progress: F64) -> Scene {
   Scene { ware: plate.ware, rings, swirl: -30.0 * left }
 }
 
+// A band's first motif is `phase` past the top, and the rest are a repeat apart. Places are floats,
+// so they're allowed a billionth of a turn for rounding.
+spec fn is_place_of(place: F64, motif: Int, phase: Int, count: Count, rate: Rate) -> Bool {
+  repeats = F64(motif) + F64(phase) / F64(rate)
+  (place - repeats / F64(count)).abs() <= 1e-9
+}
+
+// The ring has each motif where this flash catches it, then again for each later flash that's
+// blended in, and nothing more.
+spec fn Ring.is_placed(self, count: Count, speed: Speed, rate: Rate, flash: Flash) -> Bool {
+  copies = strobe.look(count, speed, rate).copies
+  @places.size == copies * count and every later in 0..copies {
+    phase = strobe.phase(count, speed, rate, flash, later: u8(later))
+    every motif in 0..count {
+      @places.get(later * count + motif) is some(place)
+        and is_place_of(place, motif, phase, count, rate)
+    }
+  }
+}
+
+spec fn Ring.is_drawn_as(self, look: Look) -> Bool {
+  match look {
+    :frozen => @strength == 1.0 and @smear == 0.0 and @drift == 0.0
+    :doubled => @strength == 0.5 and @smear == 0.0 and @drift == 0.0
+    :tripled => @strength == 1.0 / 3.0 and @smear == 0.0 and @drift == 0.0
+    :forward => @strength == 1.0 and @smear == 0.0 and @drift == 1.0
+    :backward => @strength == 1.0 and @smear == 0.0 and @drift == -1.0
+    :blurred => @smear == 1.0 and @drift == 0.0
+  }
+}
+
 pub fn flashed(plate: Plate, rate: Rate, flash: Flash) -> Scene {
+  claim result.rings.size == plate.bands.size
+  claim every i, band in plate.bands {
+    ring = result.rings[i]
+    ring.motif == band.motif
+      and ring.is_placed(band.count, plate.speed, rate, flash)
+      and ring.is_drawn_as(plate.sighting(i, rate).look)
+  }
+
   rings = plate.bands.map(band => flashed_ring(band, plate.speed, rate, flash))
   Scene { ware: plate.ware, rings, is_lamp_on: true, swirl: F64(flash) }
 }
@@ -59,17 +98,41 @@ pub fn flashed(plate: Plate, rate: Rate, flash: Flash) -> Scene {
 // The eye blends a doubled band's two flashes, or a tripled band's three, into one paler picture.
 // They're blended here too, which also spares the screen from flickering.
 fn flashed_ring(band: Band, speed: Speed, rate: Rate, flash: Flash) -> Ring {
+  claim result.motif == band.motif
+  claim result.is_placed(band.count, speed, rate, flash)
+  claim result.is_drawn_as(strobe.look(band.count, speed, rate))
+
   look = strobe.look(band.count, speed, rate)
   copies = look.copies
   if copies == 0 { return Ring { motif: band.motif, smear: 1.0 } }
 
   var places = List<F64>()
   for later in 0..copies {
-    phase = strobe.phase(band.count, speed, rate, flash + Flash(later))
-    places += spaced_evenly(band.count, F64(phase) / F64(rate * band.count))
+    phase = strobe.phase(band.count, speed, rate, flash, later: u8(later))
+    places += places_at(phase, band.count, rate)
   }
 
   Ring { motif: band.motif, places, strength: 1.0 / F64(copies), drift: drift(look) }
+}
+
+fn places_at(phase: Int, count: Count, rate: Rate) -> List<F64> {
+  require 0 <= phase < rate
+  claim result.size == count
+  claim every motif, place in result { is_place_of(place, motif, phase, count, rate) }
+
+  spaced_evenly(count, F64(phase) / F64(rate * count))
+}
+
+// At every flash, a frozen band has its motifs just where they are when the plate is at rest.
+pub proof fn frozen_band_stands_still(plate: Plate, band: Size, rate: Rate, flash: Flash) {
+  require band < plate.bands.size and plate.sighting(band, rate).look == :frozen
+
+  spec count = plate.bands[band].count
+  spec places = flashed(plate, rate, flash).rings[band].places
+  claim places.size == count
+  claim every motif, place in places { is_place_of(place, motif, 0, count, rate) }
+
+  prove strobe.phase(count, plate.speed, rate, flash) == 0
 }
 
 table drift(look: Look) -> F64 {
@@ -80,6 +143,19 @@ table drift(look: Look) -> F64 {
 
 // Spaces each count's pins round its band, starting from a motif. A blur has none to start from.
 pub fn Scene.with_pins(take self, counts: [Count?]) -> Scene {
+  // The pins are all that changes, and there are as many as the player counted.
+  claim identical(result, Scene { ..old self, rings: result.rings })
+  claim result.rings.size == old @rings.size
+  claim every band, ring in old @rings {
+    identical(result.rings[band], Ring { ..ring, pins: result.rings[band].pins })
+  }
+
+  claim every band, ring in result.rings {
+    if counts.get(band) is some(some(count)) and not ring.places.is_empty() {
+      ring.pins.size == count
+    }
+  }
+
   for band, named in counts {
     count = named else continue
     first = @rings[band].places.min() else continue

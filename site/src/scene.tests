@@ -15,6 +15,10 @@ test "a doubled band has twice the motifs, at half strength" {
   expect degrees(ring.places) == [0.0, 90.0, 180.0, 270.0] and ring.strength == 0.5
 }
 
+test "a tripled band is still drawn at the open lamp's very last flash" {
+  expect degrees(ring_at(1, 32, 24, u32.max_value()).places) == [0.0, 120.0, 240.0]
+}
+
 test "a band crawls clockwise when the wheel gains on the lamp, and back when it loses" {
   expect degrees(ring_at(2, 25, 24, 1).places) == [15.0, 195.0]
   expect degrees(ring_at(2, 23, 24, 1).places) == [165.0, 345.0]
@@ -24,7 +28,7 @@ test "the picture has the motifs that are sighted" (
   count: Count,
   speed: Speed,
   rate: Rate,
-  flash: u16,
+  flash: Flash,
 ) {
   expect ring_at(count, speed, rate, flash).places.size
     == plate_of(speed, [count]).sighting(0, rate).motifs

@@ -37,6 +37,10 @@ pub fn look(count: Count, speed: Speed, rate: Rate) -> Look {
   // A band freezes exactly when it advances a whole number of repeats between flashes.
   claim (result == :frozen) == any repeats: Int { count * speed == repeats * rate }
 
+  // It's doubled or tripled if it takes two flashes, or three, to do that.
+  claim (result == :doubled) == (result != :frozen and 2 * count * speed % rate == 0)
+  claim (result == :tripled) == (result != :frozen and 3 * count * speed % rate == 0)
+
   ahead = slip(count, speed, rate)
   behind = rate - ahead
   if ahead == 0 { return :frozen }
@@ -48,8 +52,13 @@ pub fn look(count: Count, speed: Speed, rate: Rate) -> Look {
 }
 
 // Where a flash catches a band: how far past the top its next motif is, in `rate`ths of a repeat.
-pub fn phase(count: Count, speed: Speed, rate: Rate, flash: Flash) -> Int {
-  count * speed * Int(flash) % rate
+// With `later`, it's for the flash that comes so many after that one.
+pub fn phase(count: Count, speed: Speed, rate: Rate, flash: Flash, later: u8 = 0) -> Int {
+  // The wheel makes speed ÷ rate turns for each flash, and only whole repeats are left out.
+  claim 0 <= result < rate
+  claim any repeats: Int { count * speed * (flash + later) == repeats * rate + result }
+
+  count * speed * (Int(flash) + later) % rate
 }
 
 // The word never contradicts the picture. A band that's called frozen is in the same place at each
@@ -64,4 +73,25 @@ pub proof fn looks_match_motion(count: Count, speed: Speed, rate: Rate, flash: F
   claim if seen == :backward { 0 < 6 * (-step).floor_mod(rate) <= rate }
 
   prove step == slip(count, speed, rate) or step == slip(count, speed, rate) - rate
+}
+
+// No ghost hides behind another, which would make the player miscount. The flashes that are blended
+// into one picture catch a band at least a third of a repeat apart.
+pub proof fn ghosts_stand_apart(
+  count: Count,
+  speed: Speed,
+  rate: Rate,
+  flash: Flash,
+  one: u8,
+  other: u8,
+) {
+  require one < other < look(count, speed, rate).copies
+
+  spec first = phase(count, speed, rate, flash, later: one)
+  spec second = phase(count, speed, rate, flash, later: other)
+  claim rate <= 3 * (second - first).abs() <= 2 * rate
+
+  prove second == (first + (other - one) * slip(count, speed, rate)) % rate by {
+    cases other == one + 1
+  }
 }
