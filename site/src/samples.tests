@@ -1,6 +1,7 @@
 // Plates and steps for the other tests to use.
 import json
-import test_tabs { BrowserTab, open_blank_tab, wait }
+import math { tau }
+import test_tabs { BrowserTab, TestColor, css, open_blank_tab, wait }
 import ./level { Level }
 import ./progress { Progress }
 import ./plate { Band, Motif, Plate }
@@ -50,3 +51,16 @@ pub fn stop_wheel(tab: BrowserTab) {
   tab.click("Stop the wheel")
   wait(3s)
 }
+
+// The plate's radius is 100 and the wheel's is 108. Places are in turns, clockwise from the top.
+pub fn colors_on_plate(tab: BrowserTab, radius: F64, places: [F64]) -> List<TestColor> {
+  half = tab.bounding_box(css("canvas")).width / 2.0
+  reach = half * radius / 108.0
+  places.map(place => {
+    angle = place * tau
+    tab.color_at(css("canvas"), half + reach * angle.sin(), half - reach * angle.cos())
+  })
+}
+
+// The bands share the plate evenly, from a radius of 16 out to 94.
+pub fn middle_of_band(band: Int, bands: Int) -> F64 { 16.0 + 78.0 * (F64(band) + 0.5) / F64(bands) }

@@ -1,27 +1,22 @@
 // These read the canvas's pixels, to check that the picture itself is the evidence it should be.
 import json
-import math { tau }
 import test_tabs { BrowserTab, TestColor, css, wait }
 import ./progress { Progress }
-import ./samples { fire_at, open_round, open_tea_plate, round_of, solved_round, stop_wheel }
+import ./samples {
+  colors_on_plate, fire_at, open_round, open_tea_plate, round_of, solved_round, stop_wheel,
+}
 
 with test_tabs
 
 const canvas = css("canvas")
 
-// The plate's radius is 100 and the wheel's is 108. Angles go clockwise from the top.
-fn colors_on_plate(tab: BrowserTab, radius: F64, degrees: [Int]) -> List<TestColor> {
-  half = tab.bounding_box(canvas).width / 2.0
-  reach = half * radius / 108.0
-  degrees.map(degree => {
-    angle = F64(degree) / 360.0 * tau
-    tab.color_at(canvas, half + reach * angle.sin(), half - reach * angle.cos())
-  })
+fn colors_at(tab: BrowserTab, radius: F64, degrees: [Int]) -> List<TestColor> {
+  colors_on_plate(tab, radius, degrees.map(degree => F64(degree) / 360.0))
 }
 
 // What's painted on the middle band of three, along a fish's back and clear of its scales.
 fn paint_at(tab: BrowserTab, degrees: [Int]) -> List<Text> {
-  colors_on_plate(tab, 58.5, degrees).map(color => {
+  colors_at(tab, 58.5, degrees).map(color => {
     if color.r < 100 { "solid" } else if color.r < 180 { "pale" } else { "bare" }
   })
 }
@@ -117,7 +112,7 @@ test "a count puts that many pins round its band" {
   tab = open_tea_plate()
   fire_at(tab, 24)
   tab.type("Count of fish", "3")
-  is_pinned = colors_on_plate(tab, 68.8, [0, 90, 120, 180, 240]).map(color => color.b < 80)
+  is_pinned = colors_at(tab, 68.8, [0, 90, 120, 180, 240]).map(color => color.b < 80)
   expect is_pinned == [true, false, true, false, true]
 }
 
