@@ -31,6 +31,8 @@ Ware is Json
 Band is Json
 Plate is Json
 
+pub fn Plate.motifs(self) -> List<Motif> { @bands.map(band => band.motif) }
+
 // What someone can tell about one band from one burst: how it looks, and how many motifs show.
 pub data Sighting { look: Look, motifs: Int }
 
@@ -40,4 +42,16 @@ pub fn Plate.sighting(self, band: Int, rate: Rate) -> Sighting {
   count = @bands[band].count
   look = strobe.look(count, @speed, rate)
   Sighting { look, motifs: count * look.copies }
+}
+
+// Nobody could tell the two plates apart by a burst at this rate. Each band has the same look, with
+// as many motifs showing, and one that crawls does so at the same pace.
+pub spec fn Plate.shows_like(self, other: Plate, rate: Rate) -> Bool {
+  @bands.size == other.bands.size and every i, band in @bands {
+    seen = @sighting(i, rate)
+    seen == other.sighting(i, rate)
+      and if seen.look is :forward | :backward {
+        strobe.slip(band.count, @speed, rate) == strobe.slip(band.count, other.speed, rate)
+      }
+  }
 }

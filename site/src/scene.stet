@@ -58,14 +58,11 @@ spec fn is_place_of(place: F64, motif: Int, phase: Int, count: Count, rate: Rate
   (place - repeats / F64(count)).abs() <= 1e-9
 }
 
-// The ring has each motif where this flash catches it, then again for each later flash that's
-// blended in, and nothing more.
-spec fn Ring.is_placed(self, count: Count, speed: Speed, rate: Rate, flash: Flash) -> Bool {
-  copies = strobe.look(count, speed, rate).copies
-  @places.size == copies * count and every later in 0..copies {
-    phase = strobe.phase(count, speed, rate, flash, later: u8(later))
+// There's a place for each motif at each of these phases, and no other.
+spec fn are_places_of(places: [F64], phases: [Int], count: Count, rate: Rate) -> Bool {
+  places.size == phases.size * count and every ghost, phase in phases {
     every motif in 0..count {
-      @places.get(later * count + motif) is some(place)
+      places.get(ghost * count + motif) is some(place)
         and is_place_of(place, motif, phase, count, rate)
     }
   }
@@ -87,7 +84,12 @@ pub fn flashed(plate: Plate, rate: Rate, flash: Flash) -> Scene {
   claim every i, band in plate.bands {
     ring = result.rings[i]
     ring.motif == band.motif
-      and ring.is_placed(band.count, plate.speed, rate, flash)
+      and are_places_of(
+        ring.places,
+        strobe.phases(band.count, plate.speed, rate, flash),
+        band.count,
+        rate,
+      )
       and ring.is_drawn_as(plate.sighting(i, rate).look)
   }
 
@@ -99,20 +101,27 @@ pub fn flashed(plate: Plate, rate: Rate, flash: Flash) -> Scene {
 // They're blended here too, which also spares the screen from flickering.
 fn flashed_ring(band: Band, speed: Speed, rate: Rate, flash: Flash) -> Ring {
   claim result.motif == band.motif
-  claim result.is_placed(band.count, speed, rate, flash)
+  claim are_places_of(
+    result.places,
+    strobe.phases(band.count, speed, rate, flash),
+    band.count,
+    rate,
+  )
   claim result.is_drawn_as(strobe.look(band.count, speed, rate))
 
   look = strobe.look(band.count, speed, rate)
-  copies = look.copies
-  if copies == 0 { return Ring { motif: band.motif, smear: 1.0 } }
+  if look == :blurred { return Ring { motif: band.motif, smear: 1.0 } }
+
+  places = blended_places(strobe.phases(band.count, speed, rate, flash), band.count, rate)
+  Ring { motif: band.motif, places, strength: 1.0 / F64(look.copies), drift: drift(look) }
+}
+
+fn blended_places(phases: [Int], count: Count, rate: Rate) -> List<F64> {
+  claim are_places_of(result, phases, count, rate)
 
   var places = List<F64>()
-  for later in 0..copies {
-    phase = strobe.phase(band.count, speed, rate, flash, later: u8(later))
-    places += places_at(phase, band.count, rate)
-  }
-
-  Ring { motif: band.motif, places, strength: 1.0 / F64(copies), drift: drift(look) }
+  for phase in phases { places += places_at(phase, count, rate) }
+  places
 }
 
 fn places_at(phase: Int, count: Count, rate: Rate) -> List<F64> {
@@ -133,6 +142,27 @@ pub proof fn frozen_band_stands_still(plate: Plate, band: Size, rate: Rate, flas
   claim every motif, place in places { is_place_of(place, motif, 0, count, rate) }
 
   prove strobe.phase(count, plate.speed, rate, flash) == 0
+}
+
+// A burst's pictures have nothing in them that `Plate.shows_like` leaves out.
+pub proof fn alike_plates_are_drawn_alike(one: Plate, other: Plate, rate: Rate, flash: Flash) {
+  require one.ware == other.ware and one.motifs() == other.motifs()
+  require one.shows_like(other, rate)
+  claim identical(flashed(one, rate, flash), flashed(other, rate, flash))
+
+  prove every i, band in one.bands {
+    identical(
+      flashed_ring(band, one.speed, rate, flash),
+      flashed_ring(other.bands[i], other.speed, rate, flash),
+    )
+  } by {
+    prove band.motif == one.motifs()[i] and band.motif == other.bands[i].motif
+    prove one.sighting(i, rate) == other.sighting(i, rate)
+    if one.sighting(i, rate).look != :blurred {
+      prove band == other.bands[i]
+      strobe.phases_follow_look(band.count, one.speed, other.speed, rate, flash)
+    }
+  }
 }
 
 table drift(look: Look) -> F64 {

@@ -19,6 +19,11 @@ test "a tripled band is still drawn at the open lamp's very last flash" {
   expect degrees(ring_at(1, 32, 24, u32.max_value()).places) == [0.0, 120.0, 240.0]
 }
 
+test "a tripled band doesn't tell a third over a whole repeat from a third under" {
+  flash: Flash = each(0, 1, 2)
+  expect ring_at(4, 26, 24, flash) == ring_at(4, 28, 24, flash)
+}
+
 test "a band crawls clockwise when the wheel gains on the lamp, and back when it loses" {
   expect degrees(ring_at(2, 25, 24, 1).places) == [15.0, 195.0]
   expect degrees(ring_at(2, 23, 24, 1).places) == [165.0, 345.0]

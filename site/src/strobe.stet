@@ -61,6 +61,38 @@ pub fn phase(count: Count, speed: Speed, rate: Rate, flash: Flash, later: u8 = 0
   count * speed * (Int(flash) + later) % rate
 }
 
+// The phases that are blended into one picture of a band. Ghosts are listed from the top, and not
+// as they're lit, since that order would tell a third over a whole repeat from a third under.
+pub fn phases(count: Count, speed: Speed, rate: Rate, flash: Flash) -> List<Int> {
+  claim result.size == look(count, speed, rate).copies
+  claim every each in result { 0 <= each < rate }
+  claim every later: u8 {
+    if later < result.size { result.has(phase(count, speed, rate, flash, later: later)) }
+  } by {
+    ghosts_land_on_parts(count, speed, rate, flash, later)
+  }
+
+  match look(count, speed, rate) {
+    :frozen | :forward | :backward => [phase(count, speed, rate, flash)]
+    :doubled => [0, rate / 2]
+    :tripled => [0, rate / 3, 2 * rate / 3]
+    :blurred => []
+  }
+}
+
+// The phases tell nothing of the speed but the look, and how fast a crawl is.
+pub proof fn phases_follow_look(count: Count, one: Speed, other: Speed, rate: Rate, flash: Flash) {
+  spec seen = look(count, one, rate)
+
+  require look(count, other, rate) == seen
+  require if seen is :forward | :backward { slip(count, one, rate) == slip(count, other, rate) }
+
+  claim phases(count, one, rate, flash) == phases(count, other, rate, flash)
+
+  phase_follows_slip(count, one, rate, flash, 0)
+  phase_follows_slip(count, other, rate, flash, 0)
+}
+
 // The word never contradicts the picture. A band that's called frozen is in the same place at each
 // flash, no other band ever is, and one that crawls takes a short step in the direction named.
 pub proof fn looks_match_motion(count: Count, speed: Speed, rate: Rate, flash: Flash, next: Flash) {
@@ -93,5 +125,29 @@ pub proof fn ghosts_stand_apart(
 
   prove second == (first + (other - one) * slip(count, speed, rate)) % rate by {
     cases other == one + 1
+  }
+}
+
+proof fn phase_follows_slip(count: Count, speed: Speed, rate: Rate, flash: Flash, later: u8) {
+  claim phase(count, speed, rate, flash, later: later)
+    == slip(count, speed, rate) * (flash + later) % rate
+}
+
+proof fn ghosts_land_on_parts(count: Count, speed: Speed, rate: Rate, flash: Flash, later: u8) {
+  spec caught = phase(count, speed, rate, flash, later: later)
+  claim if look(count, speed, rate) == :doubled { caught == 0 or 2 * caught == rate }
+  claim if look(count, speed, rate) == :tripled {
+    caught == 0 or 3 * caught == rate or 3 * caught == 2 * rate
+  }
+
+  phase_follows_slip(count, speed, rate, flash, later)
+  multiples_of_a_part(slip(count, speed, rate), flash + later, rate)
+}
+
+proof fn multiples_of_a_part(part: Int, times: Size, rate: Rate) {
+  spec left = part * times % rate
+  claim if 2 * part == rate { left == 0 or 2 * left == rate }
+  claim if 3 * part == rate or 3 * part == 2 * rate {
+    left == 0 or 3 * left == rate or 3 * left == 2 * rate
   }
 }
