@@ -2,10 +2,14 @@ import site
 import widgets/dialog
 import widgets/tabs
 import ./cabinet { Cabinet }
+import ./evidence
 import ./frames
 import ./game
 import ./lesson { Lesson }
 import ./play { Play }
+import ./progress { Progress }
+import ./puzzle { Puzzle }
+import ./round { Round }
 import ./wheel
 
 const config = site.Config { base: "./" }
@@ -13,6 +17,19 @@ const config = site.Config { base: "./" }
 // Nothing else moves with the screen's frames, and the wheel only runs down after the answer is in.
 // Wheel is let off because any call of the browser's own API counts, and it has to paint.
 claim never uses Window.next_frame except [frames.play, game.stop_wheel, wheel.Wheel]
+
+// No view or handler gets at the secret plate, except by functions that are proved to keep it.
+claim never uses Puzzle.secret except [
+  evidence.sighting,
+  evidence.picture,
+  evidence.stopped_plate,
+  Round.is_won,
+  Progress.stop_wheel,
+]
+
+// Nor can one peek by firing at a copy of the round, or by stopping one.
+claim never uses Round.fire except [game.fire]
+claim never uses Round.stop except [game.stop_wheel]
 
 table Screen | title: Str {
   lesson     | "The trick"

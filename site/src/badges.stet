@@ -1,14 +1,14 @@
 // Small pictures that stand for a band and for how it looks.
 import icons { Icon }
 import ./artwork
-import ./plate { Plate }
+import ./plate { Motif, Ware }
 import ./strobe { Look }
 import ./wording
 
-pub view MotifBadge(plate: Plate, band: Int) {
-  shape = artwork.shape(plate.bands[band].motif)
-  inks = artwork.inks(plate.ware, band)
-  glaze = artwork.glaze(plate.ware)
+pub view MotifBadge(motif: Motif, ware: Ware, band: Int) {
+  shape = artwork.shape(motif)
+  inks = artwork.inks(ware, band)
+  glaze = artwork.glaze(ware)
 
   <svg class="motif" viewBox="-70 -70 140 140" aria-hidden="true">
     <circle r="70" fill={glaze}/>

@@ -1,5 +1,6 @@
 // The level's speeds, from which the player names one.
 import ./clues { Clue }
+import ./evidence
 import ./game
 import ./round { Round }
 import ./strobe { Speed }
@@ -67,7 +68,7 @@ view Standing(possible: List<Speed>, round: Round) {
       0 => <span class="danger">
         "No speed fits, so a count is wrong. Was a pale band doubled or tripled?"
       </span>
-      1 if round.has_unseen_band() => {
+      1 if evidence.has_unseen_band(round) => {
         "If your counts are right, only {possible[0]} fits. "
         "To see a band that's still a blur, try a rate that divides the speed, or nearly does."
       }
@@ -97,7 +98,7 @@ view Forecast(possible: List<Speed>, round: Round) {
 
 view Objection(speed: Speed, known: List<Clue>, round: Round) {
   clue = known.first_where(each => not each.allows(speed)) else return
-  motifs = round.puzzle.plate.bands[clue.band].motif.plural.lower_ascii()
+  motifs = round.puzzle.motifs()[clue.band].plural.lower_ascii()
   expected = strobe.look(clue.count, speed, clue.rate)
 
   <p class="warning">

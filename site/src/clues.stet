@@ -1,5 +1,6 @@
 // The arithmetic that the speed chart does for the player. It works from what they saw and from the
 // counts that they wrote down, right or wrong, so it knows no more than they do.
+import ./evidence
 import ./level { Level }
 import ./plate { Plate }
 import ./puzzle
@@ -15,7 +16,7 @@ spec fn comes_from(clue: Clue, round: Round) -> Bool {
   round.bursts.has(clue.rate)
     and clue.band < round.counts.size
     and round.counts[clue.band] == clue.count
-    and clue.seen == round.puzzle.plate.sighting(clue.band, clue.rate).look
+    and clue.seen == round.puzzle.secret().sighting(clue.band, clue.rate).look
 }
 
 pub fn gather(round: Round) -> List<Clue> {
@@ -29,7 +30,8 @@ pub fn gather(round: Round) -> List<Clue> {
   for rate in round.bursts {
     for band, named in round.counts {
       count = named else continue
-      clues.push(Clue { band, count, rate, seen: round.puzzle.plate.sighting(band, rate).look })
+      sighted = evidence.sighting(round, band, rate) else panic("this burst was paid for")
+      clues.push(Clue { band, count, rate, seen: sighted.look })
     }
   }
 
@@ -50,7 +52,7 @@ spec fn fits_bursts(round: Round, speed: Speed) -> Bool {
   every rate in round.bursts {
     every band, named in round.counts {
       if named is some(count) {
-        strobe.look(count, speed, rate) == round.puzzle.plate.sighting(band, rate).look
+        strobe.look(count, speed, rate) == round.puzzle.secret().sighting(band, rate).look
       }
     }
   }
@@ -66,7 +68,7 @@ pub proof fn fitting_speeds_survive(round: Round, speed: Speed) {
     every band, named in round.counts {
       if named is some(count) {
         gather(round)
-          .has(Clue { band, count, rate, seen: round.puzzle.plate.sighting(band, rate).look })
+          .has(Clue { band, count, rate, seen: round.puzzle.secret().sighting(band, rate).look })
       }
     }
   }
@@ -75,7 +77,7 @@ pub proof fn fitting_speeds_survive(round: Round, speed: Speed) {
 // The chart never crosses out the true speed unless the player has miscounted.
 pub proof fn true_speed_survives(round: Round) {
   require every band, named in round.counts { named is none or round.has_right_count(band) }
-  claim possible_speeds(round.puzzle.level, gather(round)).has(round.puzzle.plate.speed)
+  claim possible_speeds(round.puzzle.level, gather(round)).has(round.puzzle.secret().speed)
 }
 
 // Nor does it leave any other speed, once the counts are right and every rate has been tried.
@@ -83,10 +85,10 @@ pub proof fn only_true_speed_survives(round: Round, speed: Speed) {
   require every band in 0..round.counts.size { round.has_right_count(band) }
   require every rate in round.puzzle.level.rates() { round.bursts.has(rate) }
   require possible_speeds(round.puzzle.level, gather(round)).has(speed)
-  claim speed == round.puzzle.plate.speed
+  claim speed == round.puzzle.secret().speed
 
   fitting_speeds_survive(round, speed)
-  puzzle.only_one_answer_fits(round.puzzle, Plate { ..round.puzzle.plate, speed })
+  puzzle.only_one_answer_fits(round.puzzle, Plate { ..round.puzzle.secret(), speed })
 }
 
 spec fn look_alike(one: Speed, other: Speed, counts: [Count?], rate: Rate) -> Bool {
@@ -155,7 +157,7 @@ pub proof fn forecast_comes_true(
   require after.puzzle == before.puzzle and after.counts == before.counts
   require after.bursts == before.bursts + [rate]
   require lookalikes(possible_speeds(level, gather(before)), before.counts, rate).has(group)
-  require group.has(before.puzzle.plate.speed)
+  require group.has(before.puzzle.secret().speed)
 
   claim possible_speeds(level, gather(after)).has(speed) == group.has(speed)
 
@@ -163,5 +165,5 @@ pub proof fn forecast_comes_true(
   fitting_speeds_survive(after, speed)
   prove fits_bursts(after, speed)
     == (fits_bursts(before, speed)
-      and look_alike(speed, before.puzzle.plate.speed, before.counts, rate))
+      and look_alike(speed, before.puzzle.secret().speed, before.counts, rate))
 }

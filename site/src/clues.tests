@@ -25,7 +25,7 @@ test "a wrong count is taken at its word" {
 
 test "with every rate tried, just the true speed is left" (level: Level, seed: Int) {
   var round = Round(puzzle.deal(level, seed))
-  plate = round.puzzle.plate
+  plate = copy round.puzzle.secret()
   for rate in level.rates() { round.fire(rate) }
   for i, band in plate.bands { round.name_count(i, band.count) }
   expect speeds_left(round) == [plate.speed]

@@ -1,5 +1,6 @@
 // Where the player writes down how many motifs each band has.
 import ./badges { LookBadge, MotifBadge }
+import ./evidence
 import ./game
 import ./round { Round }
 import ./strobe { Count, Look, max_count }
@@ -24,11 +25,11 @@ table advice(look: Look) -> Str {
 }
 
 view BandCard(round: Round, band: Size) {
-  plate = round.puzzle.plate
-  name = plate.bands[band].motif.plural
+  motif = round.puzzle.motifs()[band]
+  name = motif.plural
 
   <li class="band-card">
-    <strong><MotifBadge plate={plate} band={band}/>{name}</strong>
+    <strong><MotifBadge motif={motif} ware={round.puzzle.ware()} band={band}/>{name}</strong>
     <select
       aria-label="Count of {name.lower_ascii()}"
       value="{round.counts[band] else 0}"
@@ -37,9 +38,8 @@ view BandCard(round: Round, band: Size) {
       <option value="0">"?"</option>
       for count in 1..=max_count { <option value="{count}">"{count}"</option> }
     </select>
-    if game.shown_rate is some(rate) {
-      look = plate.sighting(band, rate).look
-      <p><LookBadge look={look}/><small>{advice(look)}</small></p>
+    if game.shown_rate is some(rate) and evidence.sighting(round, band, rate) is some(seen) {
+      <p><LookBadge look={seen.look}/><small>{advice(seen.look)}</small></p>
     } else {
       <p><small>"not seen yet"</small></p>
     }

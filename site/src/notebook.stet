@@ -3,8 +3,9 @@ import fields
 import icons { Icon }
 import extra/data_table
 import ./badges { LookBadge }
+import ./evidence
 import ./game
-import ./plate { Plate }
+import ./plate { Motif }
 import ./round { Round }
 import ./strobe { Rate }
 
@@ -12,16 +13,15 @@ data Entry { rate: Rate }
 
 pub Entry is fields.Fields
 
-fn columns_for(plate: Plate) -> List<data_table.Column> {
-  [data_table.column("rate", "Rate", sortable: false)] + plate.bands.map(
-    band => data_table.column(band.motif.name, band.motif.plural, has_data: false)
-  )
+fn columns_for(motifs: [Motif]) -> List<data_table.Column> {
+  [data_table.column("rate", "Rate", sortable: false)]
+    + motifs.map(motif => data_table.column(motif.name, motif.plural, has_data: false))
 }
 
 pub view Notebook(round: Round, showing: Rate?, on.watch: Rate) {
-  live shown = round.puzzle.plate
+  live motifs = round.puzzle.motifs()
   live entries = round.bursts.map(rate => Entry { rate })
-  live table = data_table.table(@entries, entry => "{entry.rate}", columns_for(@shown))
+  live table = data_table.table(@entries, entry => "{entry.rate}", columns_for(@motifs))
 
   fn watch_again(rate: Rate) {
     on.watch(rate)
@@ -35,8 +35,10 @@ pub view Notebook(round: Round, showing: Rate?, on.watch: Rate) {
     } else {
       <data_table.Table table={@table} label="Bursts" cards={false}>
         view cell(entry, field) {
-          if @shown.bands.find_where(band => band.motif.name == field) is some(band) {
-            <LookBadge look={@shown.sighting(band, entry.rate).look}/>
+          if @motifs.find_where(motif => motif.name == field) is some(band) {
+            if evidence.sighting(round, band, entry.rate) is some(seen) {
+              <LookBadge look={seen.look}/>
+            }
           } else {
             <button
               class="small ghost"

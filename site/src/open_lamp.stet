@@ -19,13 +19,17 @@ pub data Lamp { mode: Mode = :resting, rate: Rate = 24 }
 
 pub fn lit_at(rate: Rate) -> Lamp { Lamp { mode: :strobed, rate } }
 
+fn describe(shown: Plate, rate: Rate) -> Text {
+  wording.burst(rate, shown.motifs(), band => shown.sighting(band, rate))
+}
+
 pub view OpenStage(shown: Plate, edit lamp: Lamp) {
   var flash: Flash = 0
 
   live picture = match @lamp.mode {
     :resting => (scene.at_rest(shown), "The plate at rest")
     :spinning => (scene.spinning(shown, F64(@flash)), "The plate, spinning too fast to see")
-    :strobed => (scene.flashed(shown, @lamp.rate, @flash), wording.burst(shown, @lamp.rate))
+    :strobed => (scene.flashed(shown, @lamp.rate, @flash), describe(shown, @lamp.rate))
   }
 
   task spin {
@@ -53,7 +57,7 @@ pub view Explanations(shown: Plate, lamp: Lamp) {
     for i, band in shown.bands key i {
       look = shown.sighting(i, lamp.rate).look
       <li>
-        <MotifBadge plate={shown} band={i}/>
+        <MotifBadge motif={band.motif} ware={shown.ware} band={i}/>
         <div>
           <strong>{wording.band(band)}</strong>
           <small>

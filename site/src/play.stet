@@ -3,6 +3,7 @@ import icons { Icon }
 import widgets/dialog
 import ./chart { Chart }
 import ./counts { Counts }
+import ./evidence
 import ./game
 import ./level { Level }
 import ./notebook { Notebook }
@@ -20,12 +21,10 @@ pub view Play() {
 
   round = game.current else return
 
-  if not round.is_stopped {
-    <Investigation round={round}/>
-  } else if game.stop_wheel.running {
-    <Braking round={round}/>
-  } else {
-    <Reveal round={round}/>
+  match evidence.stopped_plate(round) {
+    none => <Investigation round={round}/>
+    some(plate) if game.stop_wheel.running => <Braking plate={plate}/>
+    some(plate) => <Reveal round={round} plate={plate}/>
   }
 }
 

@@ -29,7 +29,7 @@ pub fn Progress.stop_wheel(edit self) {
     old @round is some(played)
       and @trophies.last() is some(kept)
       and kept.level == played.puzzle.level
-      and kept.plate == played.puzzle.plate
+      and kept.plate == played.puzzle.secret()
       and kept.bursts == played.bursts.size
   }
 
@@ -51,5 +51,5 @@ pub fn Progress.stop_wheel(edit self) {
 spec fn Progress.has_won(self) -> Bool { @round is some(playing) and playing.is_won() }
 
 fn trophy_for(won: Round) -> Trophy {
-  Trophy { level: won.puzzle.level, plate: won.puzzle.plate, bursts: won.bursts.size }
+  Trophy { level: won.puzzle.level, plate: won.puzzle.secret(), bursts: won.bursts.size }
 }

@@ -5,7 +5,7 @@ import ./level { Level }
 import ./plate { Band, Motif, Plate, Ware }
 import ./strobe { Count, Speed }
 
-pub type Puzzle { pub readonly level: Level, pub readonly plate: Plate }
+pub type Puzzle { pub readonly level: Level, plate: Plate }
   claim is_fair(@level, @plate)
   // There are several bands, each with its own count, and its own motif for the page to call it by.
   claim @plate.bands.size >= 3
@@ -24,6 +24,14 @@ pub fn Puzzle.of(level: Level, take plate: Plate) -> Puzzle? {
 
   if has_varied_bands(plate) and is_fair(level, plate) { Puzzle { level, plate } } else { none }
 }
+
+// The player is told the plate's ware and its motifs from the start.
+pub fn Puzzle.ware(self) -> Ware { @plate.ware }
+pub fn Puzzle.motifs(self) -> List<Motif> { @plate.motifs() }
+pub fn Puzzle.band_count(self) -> Size { @plate.bands.size }
+
+// This has to be the only way to its speed and its counts, since app.stet limits who may call it.
+pub fn Puzzle.secret(self) -> read Plate { @plate }
 
 fn has_varied_bands(plate: Plate) -> Bool {
   for outer, band in plate.bands {

@@ -49,7 +49,7 @@ test "the painter only proposes plates whose bands are varied" (level: Level, se
 }
 
 test "no two bands of a dealt plate share a count or a motif" (level: Level, seed: Int) {
-  bands = deal(level, seed).plate.bands
+  bands = deal(level, seed).secret().bands
   expect bands.size == level.count_ranges().size
   expect Set.of(bands.map(band => band.count)).size == bands.size
   expect Set.of(bands.map(band => band.motif)).size == bands.size
@@ -57,7 +57,7 @@ test "no two bands of a dealt plate share a count or a motif" (level: Level, see
 
 test "deals vary, and reach most of a level's speeds" {
   for level in Level.all {
-    dealt = Set.of(List.filled_by(200, seed => deal(level, seed).plate.speed))
+    dealt = Set.of(List.filled_by(200, seed => deal(level, seed).secret().speed))
     expect dealt.size * 4 > level.speeds().size * 3
   }
 }

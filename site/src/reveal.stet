@@ -4,32 +4,30 @@ import ./badges { MotifBadge }
 import ./game
 import ./notebook { Notebook }
 import ./open_lamp { Explanations, Lamp, OpenStage }
+import ./plate { Plate }
 import ./round { Round, stars_for }
 import ./scene
 import ./stars { Stars }
 import ./wheel { Wheel }
 import ./wording
 
-pub view Braking(round: Round) {
+pub view Braking(plate: Plate) {
   <div class="bench">
     <div class="stage" id="stage">
-      <Wheel
-        scene={scene.slowing(round.puzzle.plate, game.braked)}
-        label="The plate, slowing down"
-      />
+      <Wheel scene={scene.slowing(plate, game.braked)} label="The plate, slowing down"/>
     </div>
     <div class="desk"><h2 class="muted">"The wheel runs down…"</h2></div>
   </div>
 }
 
-pub view Reveal(round: Round) {
+pub view Reveal(round: Round, plate: Plate) {
   var lamp = Lamp {}
 
   <div class="bench">
-    <OpenStage shown={round.puzzle.plate} lamp={edit @lamp}/>
+    <OpenStage shown={plate} lamp={edit @lamp}/>
     <div class="desk">
       <Verdict round={round}/>
-      <Marks round={round}/>
+      <Marks round={round} plate={plate}/>
       <div class="row">
         <button class="primary" on.click={game.deal(round.puzzle.level)}>"Spin another"</button>
         if round.is_won() and round.puzzle.level.next() is some(harder) {
@@ -37,7 +35,7 @@ pub view Reveal(round: Round) {
         }
       </div>
       if @lamp.mode == :strobed {
-        <Explanations shown={round.puzzle.plate} lamp={@lamp}/>
+        <Explanations shown={plate} lamp={@lamp}/>
       } else {
         <p class="hint">
           "The lamp is free now. Turn its dial to see why each band looked as it did."
@@ -69,20 +67,22 @@ view Verdict(round: Round) {
   </div>
 }
 
-view Marks(round: Round) {
-  plate = round.puzzle.plate
-
+view Marks(round: Round, plate: Plate) {
   <ul class="bands marks" aria-label="Your answer, checked">
     <Mark
       truth="{plate.speed} turns a second"
       named={round.speed}
-      is_right={round.has_right_speed()}
+      is_right={round.speed == plate.speed}
     >
       <span class="motif gauge"><Icon name={icons.gauge}/></span>
     </Mark>
     for i, band in plate.bands key i {
-      <Mark truth={wording.band(band)} named={round.counts[i]} is_right={round.has_right_count(i)}>
-        <MotifBadge plate={plate} band={i}/>
+      <Mark
+        truth={wording.band(band)}
+        named={round.counts[i]}
+        is_right={round.counts[i] == band.count}
+      >
+        <MotifBadge motif={band.motif} ware={plate.ware} band={i}/>
       </Mark>
     }
   </ul>

@@ -15,7 +15,7 @@ pub type Round {
   pub readonly speed: Speed? = none,
   pub readonly is_stopped: Bool = false,
 }
-  claim @counts.size == @puzzle.plate.bands.size
+  claim @counts.size == @puzzle.band_count()
   claim every rate in @bursts { @puzzle.level.rates().has(rate) }
   // No move swaps the plate or takes a burst back, and none changes a round that's over.
   claim every method {
@@ -31,7 +31,7 @@ pub fn Round.new(take puzzle: Puzzle) -> Round {
   claim result.puzzle == puzzle and result.bursts.is_empty() and not result.is_stopped
   claim result.speed is none and every count in result.counts { count is none }
 
-  counts: List<Count?> = List.filled(puzzle.plate.bands.size, none)
+  counts: List<Count?> = List.filled(puzzle.band_count(), none)
   Round { puzzle, counts }
 }
 
@@ -43,13 +43,6 @@ pub fn Round.fire(edit self, rate: Rate) {
 
   if @is_stopped or @bursts.has(rate) or not @puzzle.level.rates().has(rate) { return }
   @bursts.push(rate)
-}
-
-pub fn Round.has_unseen_band(self) -> Bool {
-  speed = @puzzle.plate.speed
-  @puzzle.plate.bands.any(
-    band => @bursts.all(rate => strobe.look(band.count, speed, rate) == :blurred)
-  )
 }
 
 pub fn Round.name_count(edit self, band: Size, count: Count?) {
@@ -84,18 +77,18 @@ pub fn Round.stop(edit self) {
   if @is_answered() { @is_stopped = true }
 }
 
-pub fn Round.has_right_speed(self) -> Bool { @speed == @puzzle.plate.speed }
+fn Round.has_right_speed(self) -> Bool { @speed == @puzzle.secret().speed }
 
 pub fn Round.has_right_count(self, band: Size) -> Bool {
   require band < @counts.size
 
-  @counts[band] == @puzzle.plate.bands[band].count
+  @counts[band] == @puzzle.secret().bands[band].count
 }
 
 pub fn Round.is_won(self) -> Bool {
-  spec bands = @puzzle.plate.bands
+  spec bands = @puzzle.secret().bands
   spec counts_match = every band in 0..bands.size { @counts[band] == bands[band].count }
-  claim result == (@is_stopped and @speed == @puzzle.plate.speed and counts_match)
+  claim result == (@is_stopped and @speed == @puzzle.secret().speed and counts_match)
 
   for band in 0..@counts.size {
     if not @has_right_count(band) { return false }

@@ -1,12 +1,11 @@
 // The game's wheel and lamp.
 import icons { Icon }
 import ./dial { Dial }
+import ./evidence
 import ./game
 import ./round { Round }
 import ./frames
-import ./plate { Plate }
-import ./scene
-import ./strobe { Rate }
+import ./strobe { Flash, Rate }
 import ./wheel { Wheel }
 import ./wording
 
@@ -15,7 +14,7 @@ pub view Stage(round: Round) {
     if game.shown_rate is some(rate) {
       <Burst round={round} rate={rate}/>
     } else {
-      <Spinning plate={round.puzzle.plate}/>
+      <Spinning round={round}/>
     }
     <Dial
       rates={round.puzzle.level.rates()}
@@ -31,26 +30,24 @@ pub view Stage(round: Round) {
   </div>
 }
 
-view Spinning(plate: Plate) {
-  var swirl = 0.0
+view Spinning(round: Round) {
+  var swirl: Flash = 0
 
   task spin {
-    if not frames.prefers_stillness() { await frames.play(next => @swirl = F64(next)) }
+    if not frames.prefers_stillness() { await frames.play(next => @swirl = next) }
   }
 
   <p class="caption"><strong>"Lamp off"</strong>"Too fast to see"</p>
-  <Wheel scene={scene.spinning(plate, @swirl)} label="The plate, spinning too fast to see"/>
+  <Wheel scene={evidence.picture(round, none, @swirl)} label="The plate, spinning too fast to see"/>
 }
 
 view Burst(round: Round, rate: Rate) {
-  plate = round.puzzle.plate
-
   <p class="caption">
     <strong>"Burst at {rate}"</strong>
     if game.fire.running { "In slow motion" } else { "Last flash, held" }
   </p>
   <Wheel
-    scene={scene.flashed(plate, rate, game.flash).with_pins(round.counts)}
-    label={wording.burst(plate, rate)}
+    scene={evidence.picture(round, rate, game.flash).with_pins(round.counts)}
+    label={wording.burst(rate, round.puzzle.motifs(), band => evidence.sighting(round, band, rate))}
   />
 }

@@ -1,5 +1,5 @@
 // The page's words for what the lamp shows.
-import ./plate { Band, Plate }
+import ./plate { Band, Motif, Sighting }
 import ./strobe { Count, Look, Rate, Speed }
 
 // This gives "7 swallows", or "1 moon".
@@ -44,12 +44,12 @@ pub fn advance(count: Count, speed: Speed, rate: Rate) -> Text {
 }
 
 // All that the picture of a burst tells, for someone who can't see it.
-pub fn burst(plate: Plate, rate: Rate) -> Text {
+pub fn burst(rate: Rate, motifs: [Motif], sighting: fn(Size) -> Sighting?) -> Text {
   var text = "The plate at {rate} flashes a second."
-  for i, band in plate.bands {
-    seen = plate.sighting(i, rate)
+  for i, motif in motifs {
+    seen = sighting(i) else continue
     showing = if seen.motifs > 0 { ", {seen.motifs} showing" } else { "" }
-    text.add(" {band.motif.plural}: {seen.look.name}{showing}.")
+    text.add(" {motif.plural}: {seen.look.name}{showing}.")
   }
 
   text
