@@ -61,3 +61,9 @@ test "deals vary, and reach most of a level's speeds" {
     expect dealt.size * 4 > level.speeds().size * 3
   }
 }
+
+// The motifs are told from the start, so they mustn't give a count away.
+test "each count on a saucer's rim is dealt with every motif but the moon" {
+  rims = Set.of(List.filled_by(600, seed => deal(:saucer, seed).secret().bands[2]))
+  expect rims.size == 5 * 7 and rims.all(rim => rim.motif != :moon)
+}
