@@ -157,7 +157,6 @@ pub proof fn alike_plates_are_drawn_alike(one: Plate, other: Plate, rate: Rate, 
     )
   } by {
     prove band.motif == one.motifs()[i] and band.motif == other.bands[i].motif
-    prove one.sighting(i, rate) == other.sighting(i, rate)
     if one.sighting(i, rate).look != :blurred {
       prove band == other.bands[i]
       strobe.phases_follow_look(band.count, one.speed, other.speed, rate, flash)

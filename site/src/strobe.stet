@@ -89,6 +89,7 @@ pub proof fn phases_follow_look(count: Count, one: Speed, other: Speed, rate: Ra
 
   claim phases(count, one, rate, flash) == phases(count, other, rate, flash)
 
+  // Each speed reaches its phase only by way of its slip.
   phase_follows_slip(count, one, rate, flash, 0)
   phase_follows_slip(count, other, rate, flash, 0)
 }
