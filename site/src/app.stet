@@ -31,6 +31,9 @@ claim never uses Puzzle.secret except [
 claim never uses Round.fire except [game.fire]
 claim never uses Round.stop except [game.stop_wheel]
 
+// Apart from the chart's switch, all that's saved goes through `Progress.make_move`.
+claim never uses Storage.set except [game.save_move, game.set_helped]
+
 table Screen | title: Str {
   lesson     | "The trick"
   play       | "Play"

@@ -40,15 +40,19 @@ fn nearest_rate(of: Level, wanted: Rate) -> Rate {
   of.rates().min_by(rate => (rate - wanted).abs()) else panic("every lamp has a rate")
 }
 
+fn save_move(seen: Round?, move: pure fn(edit Progress)) {
+  @saved.change(it => it.make_move(seen, move))
+}
+
 fn change_round(change: pure fn(edit Round)) {
-  @saved.change(it => {
+  save_move(@current, it => {
     if edit it.round is some(playing) { change(edit playing) }
   })
 }
 
-pub fn deal(level: Level) {
+pub fn deal(level: Level, replacing: Round?) {
   dealt = Round(puzzle.deal(level, Random.below(1 << 32)))
-  @saved.change(it => it.round = copy dealt)
+  save_move(replacing, it => it.round = copy dealt)
   Window.scroll_into_view("top")
 }
 
@@ -79,7 +83,7 @@ pub fn set_helped(wanted: Bool) { @saved.change(it => it.is_helped = wanted) }
 pub action stop_wheel() {
   restart if running
 
-  @saved.change(it => it.stop_wheel())
+  save_move(@current, it => it.stop_wheel())
   fire.stop()
   @flash = last_flash_of_burst  // That's the one to hold, even if a burst was just cut short.
   Window.scroll_into_view("top")

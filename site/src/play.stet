@@ -16,7 +16,7 @@ pub view Play() {
   task deal_first_plate {
     run while game.current is none
 
-    game.deal(:saucer)
+    game.deal(:saucer, replacing: none)
   }
 
   round = game.current else return
@@ -51,7 +51,9 @@ view Levels(round: Round) {
   action change_plate(level: Level) {
     skip if running
 
-    if round.bursts.is_empty() or await confirm_leaving() { game.deal(level) }
+    // Another tab may change `round` while the question is up.
+    leaving = copy round
+    if leaving.bursts.is_empty() or await confirm_leaving() { game.deal(level, replacing: leaving) }
   }
 
   <div class="spread">

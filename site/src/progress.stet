@@ -18,6 +18,17 @@ pub data Progress {
 Trophy is Json
 Progress is Json
 
+// Makes a move that the player chose while looking at `seen`. Another tab may have played since.
+pub fn Progress.make_move(edit self, seen: Round?, move: pure fn(edit Progress)) {
+  // A round that they haven't seen is never charged for a burst, written on, judged or thrown away.
+  claim if old @round != seen { identical(self, old self) }
+
+  // No move takes a plate from the cabinet.
+  claim (old @trophies).is_prefix_of(@trophies)
+
+  move(edit self)
+}
+
 pub fn Progress.stop_wheel(edit self) {
   // A plate is kept just when this stop wins it, so it's never kept twice.
   claim @trophies.size
