@@ -26,7 +26,7 @@ pub fn Progress.make_move(edit self, seen: Round?, move: pure fn(edit Progress))
   // No move takes a plate from the cabinet.
   claim (old @trophies).is_prefix_of(@trophies)
 
-  move(edit self)
+  if @round == seen { move(edit self) }
 }
 
 pub fn Progress.stop_wheel(edit self) {

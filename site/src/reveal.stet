@@ -29,9 +29,13 @@ pub view Reveal(round: Round, plate: Plate) {
       <Verdict round={round}/>
       <Marks round={round} plate={plate}/>
       <div class="row">
-        <button class="primary" on.click={game.deal(round.puzzle.level, replacing: copy round)}>"Spin another"</button>
+        <button class="primary" on.click={game.deal(round.puzzle.level, replacing: copy round)}>
+          "Spin another"
+        </button>
         if round.is_won() and round.puzzle.level.next() is some(harder) {
-          <button on.click={game.deal(harder, replacing: copy round)}>"Move up to a {harder.title.lower_ascii()}"</button>
+          <button on.click={game.deal(harder, replacing: copy round)}>
+            "Move up to a {harder.title.lower_ascii()}"
+          </button>
         }
       </div>
       if @lamp.mode == :strobed {
