@@ -61,3 +61,24 @@ test "the oldest of thirteen plates is on a second page" {
   tab.click(css("nav button", text: "2"))
   expect tab.texts(css(".shelves li")) == ["Delft tea plate 20 turns a second, 1 burst"]
 }
+
+test "the cabinet outlives a saved round that can't be read" {
+  tab = open_round(solved_round(2))
+  stop_wheel(tab)
+  damaged = (tab.stored(:local, "progress") else "").replace("[20,21]", "[20,37]")
+  tab.store(:local, "progress", damaged)
+
+  // Either way, a new plate is saved over the damage.
+  if each(true, false) {
+    tab.click("Spin another")
+  } else {
+    tab.reload()
+    tab.click("Play")
+  }
+
+  tab.reload()
+  expect tab.is_visible("Fire a burst")
+  tab.click("Cabinet")
+  expect tab.texts(css(".totals")) == ["1 plate, 3 stars"]
+  expect tab.stored(:local, "progress.unread") == damaged
+}
