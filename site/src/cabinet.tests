@@ -82,3 +82,12 @@ test "the cabinet outlives a saved round that can't be read" {
   expect tab.texts(css(".totals")) == ["1 plate, 3 stars"]
   expect tab.stored(:local, "progress.unread") == damaged
 }
+
+test "a cabinet that's erased from the browser doesn't come back" {
+  tab = open_round(solved_round(2))
+  stop_wheel(tab)
+  tab.reload()
+  tab.click("Cabinet")
+  tab.store(:local, "progress", none)
+  expect tab.texts(css(".totals")) == ["0 plates, 0 stars"]
+}

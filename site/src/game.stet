@@ -1,4 +1,5 @@
 // The game's state: the saved round, and what the lamp is doing in this tab.
+import json
 import storage
 import ./frames
 import ./level { Level }
@@ -9,8 +10,13 @@ import ./round { Round }
 import ./strobe { Count, Rate, Speed }
 
 const braking_ms = 2400.0
+const storage_key = "progress"
 
-live saved = storage.slot("progress", Progress {})
+// This stands in for a save that can't be read. It isn't the slot's `from_text`, or an open tab would
+// deal over a round as soon as a newer version of the page had saved one that it can't read.
+var salvaged = salvage_if_damaged()
+
+live saved = storage.slot(storage_key, @salvaged)
 pub live current = @saved.value.round
 pub live is_helped = @saved.value.is_helped
 pub live trophies = @saved.value.trophies
@@ -35,6 +41,11 @@ pub live shown_rate = if @bursts.any(rate => rate == @watched_rate) {
 }
 
 live bursts: List<Rate> = @current?.bursts else []
+
+fn salvage_if_damaged() -> Progress {
+  text = Storage.get(:local, storage_key) else return Progress {}
+  if json.try_decode<Progress>(text) is none { progress.salvage(text) } else { Progress {} }
+}
 
 fn nearest_rate(of: Level, wanted: Rate) -> Rate {
   of.rates().min_by(rate => (rate - wanted).abs()) else panic("every lamp has a rate")

@@ -1,5 +1,5 @@
 // All that's kept between visits.
-import json { Json }
+import json { Json, RawJson }
 import ./level { Level }
 import ./plate { Plate }
 import ./round { Round }
@@ -17,6 +17,23 @@ pub data Progress {
 
 Trophy is Json
 Progress is Json
+
+// The parts of a save that can be read by themselves, so that one bad value doesn't cost the rest.
+pub fn salvage(text: Str) -> Progress {
+  var kept = Progress {}
+  parts = json.try_decode<Map<Text, RawJson>>(text) else return kept
+  kept.round = read_part<Round>(parts, "round")
+  if read_part<Bool>(parts, "is_helped") is some(is_helped) { kept.is_helped = is_helped }
+  if read_part<List<RawJson>>(parts, "trophies") is some(trophies) {
+    kept.trophies = trophies.filter_map(trophy => json.try_decode<Trophy>(trophy.text()))
+  }
+
+  kept
+}
+
+fn read_part<T: Json + Owned>(parts: Map<Text, RawJson>, name: Str) -> T? {
+  json.try_decode<T>((try parts.get(name)).text())
+}
 
 // Makes a move that the player chose while looking at `seen`. Another tab may have played since.
 pub fn Progress.make_move(edit self, seen: Round?, move: pure fn(edit Progress)) {

@@ -39,3 +39,10 @@ test "damage to one part of a save loses that part, and no other" with test_tabs
     expect tab.texts(css(".shelves small")).join("; ") == kept
   }
 }
+
+test "salvage leaves out nothing that's sound" (is_helped: Bool, trophies: List<Trophy>) {
+  sound = Progress { round: each(none, some(solved_round(2))), is_helped, trophies }
+  expect salvage(json.encode(sound)) == sound
+}
+
+expect salvage(each("", "[]", `{"round":{`)) == Progress {}
