@@ -1,5 +1,5 @@
 import test_tabs { BrowserTab, css }
-import ./samples { fire_at, open_tea_plate }
+import ./samples { fire_at, open_round, open_tea_plate, round_of }
 
 with test_tabs
 
@@ -53,6 +53,29 @@ test "once the speed is known, there's advice on a band that has always been a b
   tab = open_with_fish_counted()
   fire_at(tab, 29)
   expect tab.has_text(reasoning, "only 30 fits. To see a band that's still a blur")
+}
+
+// The rates that nearly divide 41 are 14, 20 and 21, and eight swallows are a blur at each.
+test "a rate that divides the speed isn't advised if the lamp has none" {
+  var round = round_of(:tea, 41, [2, 3, 8])
+  for rate in [14, 20, 21] { round.fire(rate) }
+  for band, count in [2, 3] { round.name_count(band, count) }
+  expect open_round(round).texts(reasoning) == [
+    "If your counts are right, only 41 fits. "
+      + "No rate of this lamp divides it, so a band that's still a blur may take a few tries.",
+  ]
+}
+
+test "turning the dial isn't advised if no rate would tell the speeds apart" {
+  var round = round_of(:charger, 66, [2, 6, 5, 10, 11])
+  for rate in [30, 18, 24] { round.fire(rate) }
+  round.name_count(0, 2)
+  tab = open_round(round)
+  expect tab.texts(possible) == ["42", "66", "78", "102", "114"]
+  expect tab.texts(reasoning) == [
+    "5 speeds fit. At 24 the bands you've counted can't tell them apart. "
+      + "Nor can they at any other rate, so count another band, or check your counts.",
+  ]
 }
 
 test "a speed that's crossed out says why" {
