@@ -12,8 +12,8 @@ import ./strobe { Count, Rate, Speed }
 const braking_ms = 2400.0
 const storage_key = "progress"
 
-// This stands in for a save that can't be read. It isn't the slot's `from_text`, or an open tab would
-// deal over a round as soon as a newer version of the page had saved one that it can't read.
+// This stands in for a save that can't be read. It isn't the slot's `from_text`, or an open tab
+// would deal over a round as soon as a newer version of the page had saved one that it can't read.
 var salvaged = salvage_if_damaged()
 
 live saved = storage.slot(storage_key, @salvaged)
