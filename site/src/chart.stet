@@ -1,5 +1,5 @@
 // The level's speeds, from which the player names one.
-import ./clues { Clue }
+import ./clues { Advice, Clue }
 import ./evidence
 import ./game
 import ./round { Round }
@@ -62,6 +62,13 @@ view Cell(speed: Speed, is_possible: Bool, is_named: Bool) {
   </label>
 }
 
+table words_for(advice: Advice) -> Str {
+  :divide_speed => "To see a band that's still a blur, try a rate that divides the speed, or nearly does."
+  :keep_trying  => "No rate of this lamp divides it, so a band that's still a blur may take a few tries."
+  :turn_dial    => "Turn the dial."
+  :count_again  => "Nor can they at any other rate, so count another band, or check your counts."
+}
+
 view Standing(possible: List<Speed>, round: Round) {
   <p>
     match possible.size {
@@ -70,7 +77,7 @@ view Standing(possible: List<Speed>, round: Round) {
       </span>
       1 if evidence.has_unseen_band(round) => {
         "If your counts are right, only {possible[0]} fits. "
-        "To see a band that's still a blur, try a rate that divides the speed, or nearly does."
+        {words_for(clues.advice_on_blur(round.puzzle.level, possible[0]))}
       }
       1 => "If your counts are right, only {possible[0]} fits."
       size
@@ -87,7 +94,8 @@ view Forecast(possible: List<Speed>, round: Round) {
 
   "{possible.size} speeds fit. "
   if groups.size == 1 {
-    "At {game.tuned_rate} the bands you've counted can't tell them apart. Turn the dial."
+    "At {game.tuned_rate} the bands you've counted can't tell them apart. "
+    {words_for(clues.advice_on_tie(round.puzzle.level, possible, round.counts))}
   } else {
     "A burst at {game.tuned_rate} would sort them into"
     for i, group in groups key i {

@@ -142,6 +142,34 @@ fn looks_of(counts: [Count?], speed: Speed, rate: Rate) -> List<Look?> {
   counts.map(named => named.map(count => strobe.look(count, speed, rate)))
 }
 
+pub type Advice = divide_speed | keep_trying | turn_dial | count_again
+
+// How to see a band that has only been a blur, once the speed is known.
+pub fn advice_on_blur(level: Level, speed: Speed) -> Advice {
+  // The player is sent to find a rate just when the lamp has one that would freeze any band at all.
+  spec would_work = any rate in level.rates() {
+    every count: Count { strobe.look(count, speed, rate) == :frozen }
+  }
+
+  claim result == if would_work { Advice.divide_speed } else { Advice.keep_trying }
+
+  :divide_speed
+}
+
+// What to do when the tuned rate wouldn't tell these speeds apart.
+pub fn advice_on_tie(level: Level, speeds: [Speed], counts: [Count?]) -> Advice {
+  // The player is sent to the dial just when it has a rate that would tell two of them apart.
+  spec would_work = any rate in level.rates() {
+    any one in speeds {
+      any other in speeds { not look_alike(one, other, counts, rate) }
+    }
+  }
+
+  claim result == if would_work { Advice.turn_dial } else { Advice.count_again }
+
+  :turn_dial
+}
+
 // The forecast comes true. Unless a count is wrong, the burst leaves just the group of speeds that
 // has the wheel's own.
 pub proof fn forecast_comes_true(
