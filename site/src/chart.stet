@@ -63,7 +63,7 @@ view Cell(speed: Speed, is_possible: Bool, is_named: Bool) {
 }
 
 table words_for(advice: Advice) -> Str {
-  :divide_speed => "To see a band that's still a blur, try a rate that divides the speed, or nearly does."
+  :divide_speed => "To see a band that's still a blur, try a rate that divides the speed."
   :keep_trying  => "No rate of this lamp divides it, so a band that's still a blur may take a few tries."
   :turn_dial    => "Turn the dial."
   :count_again  => "Nor can they at any other rate, so count another band, or check your counts."

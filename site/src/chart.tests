@@ -20,7 +20,7 @@ test "the chart crosses speeds out, and forecasts what the next burst would tell
   expect tab.texts(possible) == ["24", "30", "36", "42", "48", "54"]
   expect tab.has_text(
     reasoning,
-    "6 speeds fit. At 24 the bands you've counted can't tell them apart.",
+    "6 speeds fit. At 24 the bands you've counted can't tell them apart. Turn the dial.",
   )
 
   tab.type("Flash rate", "4")
@@ -53,6 +53,7 @@ test "once the speed is known, there's advice on a band that has always been a b
   tab = open_with_fish_counted()
   fire_at(tab, 29)
   expect tab.has_text(reasoning, "only 30 fits. To see a band that's still a blur")
+  expect tab.has_text(reasoning, "try a rate that divides the speed.")
 }
 
 // The rates that nearly divide 41 are 14, 20 and 21, and eight swallows are a blur at each.

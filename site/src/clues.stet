@@ -153,7 +153,7 @@ pub fn advice_on_blur(level: Level, speed: Speed) -> Advice {
 
   claim result == if would_work { Advice.divide_speed } else { Advice.keep_trying }
 
-  :divide_speed
+  if level.rates().any(rate => speed % rate == 0) { :divide_speed } else { :keep_trying }
 }
 
 // What to do when the tuned rate wouldn't tell these speeds apart.
@@ -167,7 +167,8 @@ pub fn advice_on_tie(level: Level, speeds: [Speed], counts: [Count?]) -> Advice 
 
   claim result == if would_work { Advice.turn_dial } else { Advice.count_again }
 
-  :turn_dial
+  can_sort = level.rates().any(rate => lookalikes(speeds, counts, rate).size > 1)
+  if can_sort { :turn_dial } else { :count_again }
 }
 
 // The forecast comes true. Unless a count is wrong, the burst leaves just the group of speeds that
