@@ -102,3 +102,17 @@ test "the largest plate and its notebook fit a phone" {
   expect tab.bounding_box(css(".notebook table")).width <= 375.0 - 32.0
   expect not tab.bounding_box(css(".caption")).overlaps(tab.bounding_box(css("h1")))
 }
+
+test "the levels fit a small phone" {
+  tab = open_tea_plate()
+  tab.resize(320, 640)
+  expect not tab.overflows_horizontally(css("html"))
+}
+
+test "a charger's notebook shows its last band on a tablet" {
+  tab = open_round(round_of(:charger, 58, [3, 6, 5, 12, 16]))
+  tab.resize(900, 700)
+  tab.click("Fire a burst")
+  last = tab.bounding_box(css(".notebook td:last-child .seen"))
+  expect last.x + last.width <= 900.0
+}
