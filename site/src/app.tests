@@ -1,5 +1,5 @@
-import test_tabs
-import ./samples { open_round, solved_round }
+import test_tabs { css }
+import ./samples { open_round, round_of, solved_round, stop_wheel }
 
 test "random steps never break the page" with test_tabs {
   set_time_limit(3m)
@@ -7,4 +7,29 @@ test "random steps never break the page" with test_tabs {
   tab = open_round(solved_round(2))
   tab.set_frame_rate(2)
   tab.run_random_steps(60)
+}
+
+test "no screen has to be scrolled sideways, at the narrowest width of each layout" with test_tabs {
+  set_time_limit(4m)
+
+  // Each of these five bands crawls backward at some rate, which is the longest word.
+  var round = round_of(:charger, 41, [2, 3, 5, 6, 8])
+  for rate in round.puzzle.level.rates() { round.fire(rate) }
+  for band, count in [2, 3, 5, 6, 8] { round.name_count(band, count) }
+  round.name_speed(41)
+
+  tab = open_round(round)
+  tab.set_frame_rate(4)
+  var too_wide = List<Text>()
+  for button in ["Play", "Stop the wheel", "Cabinet", "The trick"] {
+    if button == "Stop the wheel" { stop_wheel(tab) } else { tab.click(button) }
+    for width in [320, 360, 576, 896, 1088, 1200] {
+      tab.resize(width, 700)
+      if tab.overflows_horizontally(css("html, .segmented, :has(> table)")) {
+        too_wide.push("{button} at {width}")
+      }
+    }
+  }
+
+  expect too_wide == []
 }
