@@ -94,8 +94,15 @@ h2:focus-visible { outline: none }
   .desk h2 { font-size: 1.6rem }
 }
 
-@media (width < 36rem) {
-  .notebook :is(th, td) { padding-inline: 0.1rem; font-size: 0.72rem; text-align: center }
+/* The desk is narrow on a phone, and again where it only just fits beside the wheel. */
+@media (width < 36rem), (56rem <= width < 75rem) {
+  .notebook :is(th, td) { padding-inline: 0.1rem; font-size: min(0.72rem, 3.1vw); text-align: center }
   .notebook :is(th, td):first-child { width: 3.6rem }
-  .notebook .seen { flex-direction: column; gap: 0.1rem; font-size: 0.68rem }
+  .notebook .seen { flex-direction: column; gap: 0.1rem; font-size: min(0.68rem, 3vw) }
+}
+
+@media (width < 24rem) {
+  .desk .segmented button { padding-inline: 0.4rem; font-size: 0.85rem }
+  .notebook :is(th, td):first-child { width: auto }
+  .notebook td button { gap: 0.1rem; padding-inline: 0.2rem }
 }

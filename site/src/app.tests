@@ -23,7 +23,7 @@ test "no screen has to be scrolled sideways, at the narrowest width of each layo
   var too_wide = List<Text>()
   for button in ["Play", "Stop the wheel", "Cabinet", "The trick"] {
     if button == "Stop the wheel" { stop_wheel(tab) } else { tab.click(button) }
-    for width in [320, 360, 576, 896, 1088, 1200] {
+    for width in [320, 360, 384, 576, 896, 1088, 1200] {
       tab.resize(width, 700)
       if tab.overflows_horizontally(css("html, .segmented, :has(> table)")) {
         too_wide.push("{button} at {width}")
