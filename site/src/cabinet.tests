@@ -91,3 +91,17 @@ test "a cabinet that's erased from the browser doesn't come back" {
   tab.store(:local, "progress", none)
   expect tab.texts(css(".totals")) == ["0 plates, 0 stars"]
 }
+
+test "a cabinet that shrinks under its last page shows the last that's left" {
+  set_time_limit(2m)
+
+  trophy = Trophy { level: :tea, plate: plate_of(30, [3, 4, 7]), bursts: 1 }
+  tab = open_tab("/")
+  tab.store(:local, "progress", json.encode(Progress { trophies: List.filled(25, trophy) }))
+  tab.click("Cabinet")
+  tab.click(css("nav button", text: "3"))
+  for (kept, shown) in [(24, 12), (13, 1), (12, 12), (0, 0), (1, 1)] {
+    tab.store(:local, "progress", json.encode(Progress { trophies: List.filled(kept, trophy) }))
+    expect tab.count(css(".shelves li")) == shown
+  }
+}
