@@ -11,8 +11,9 @@ import ./wording
 const plates_a_page = 12
 
 pub view Cabinet(on.play) {
-  var page_number = 1
+  var wanted_page = 1
   live pages = game.trophies.size.ceil_div(plates_a_page)
+  live page_number = min(@wanted_page, max(@pages, 1))  // The saved plates may have been erased.
   live newest_first = game.trophies.reversed()
   live star_count = game.trophies.sum(trophy => stars_for(trophy.bursts))
 
@@ -39,7 +40,7 @@ pub view Cabinet(on.play) {
       <pagination.Pagination
         page={@page_number}
         page_count={@pages}
-        on.change={@page_number = value}
+        on.change={@wanted_page = value}
       />
     }
   </section>
