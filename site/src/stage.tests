@@ -146,3 +146,13 @@ test "the picture is painted again for a smaller, sharper screen" {
   expect tab.attribute(canvas, "width") == "{(tab.bounding_box(canvas).width * 2.0).to_fixed(0)}"
   expect paint_at(tab, [0, 45, 90]) == ["solid", "bare", "solid"]
 }
+
+test "the picture stays sharp when its window moves to another screen" {
+  tab = open_round(solved_round(1))
+  width = tab.bounding_box(canvas).width
+  for ratio in [2.0, 3.0, 1.0] {
+    tab.resize(1280, 800, pixel_ratio: ratio)
+    wait(100ms)
+    expect tab.attribute(canvas, "width") == (width * ratio).to_fixed(0)
+  }
+}
