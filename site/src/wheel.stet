@@ -16,6 +16,12 @@ pub view Wheel(scene: Scene, label: Str) {
     @pen = canvas.get_context("2d")
     measure(canvas)
     ResizeObserver(_ => measure(canvas)).observe(canvas)
+
+    // Another screen may have finer pixels, though the canvas keeps its size.
+    loop {
+      _ = await window.match_media("(resolution: {window.device_pixel_ratio}dppx)").next_change()
+      measure(canvas)
+    }
   }
 
   task repaint {
@@ -31,5 +37,5 @@ pub view Wheel(scene: Scene, label: Str) {
     }
   }
 
-  <canvas class="wheel" role="img" aria-label={label} on.mount={attach(element)}></canvas>
+  <canvas class="wheel" role="img" aria-label={label} on.mount={await attach(element)}></canvas>
 }
