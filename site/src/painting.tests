@@ -99,3 +99,11 @@ test "each band's pins go round that band" {
 
   expect pins == [1, 2, 3, 4, 6]
 }
+
+test "a held picture's wakes trail behind the way that a band crawled" {
+  // After 45 flashes, the two tulips are a quarter of a turn from the top.
+  (speed, trailing) = each((Speed(73), -0.13), (Speed(71), 0.13))
+  tab = open_round(after_burst(:dinner, plate_of(speed, [2, 3, 5, 6]), 36))
+  colors = colors_on_plate(tab, middle_of_band(0, 4), [0.25 + trailing, 0.25 - trailing])
+  expect colors[0].r + 15 < colors[1].r
+}

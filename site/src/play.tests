@@ -116,3 +116,10 @@ test "a charger's notebook shows its last band on a tablet" {
   last = tab.bounding_box(css(".notebook td:last-child .seen"))
   expect last.x + last.width <= 900.0
 }
+
+// The table has no pager, so a burst beyond its first page would be out of reach.
+test "the notebook has room for every rate of the lamp" {
+  var round = round_of(:tea, 30, [3, 4, 7])
+  for rate in Level.tea.rates() { round.fire(rate) }
+  expect open_round(round).count(entries) == Level.tea.rates().size
+}
