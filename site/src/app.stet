@@ -27,9 +27,11 @@ claim never uses Puzzle.secret except [
   Progress.stop_wheel,
 ]
 
-// Nor can one peek by firing at a copy of the round, or by stopping one.
+// Nor can one peek by firing at a copy of the round, by stopping one, or by making a guess into a
+// Puzzle to compare.
 claim never uses Round.fire except [game.fire]
 claim never uses Round.stop except [game.stop_wheel]
+claim never uses Puzzle.of except [game.deal]
 
 // Apart from the chart's switch, all that's saved goes through `Progress.make_move`.
 claim never uses Storage.set except [game.save_move, game.set_helped]

@@ -24,6 +24,16 @@ fn spaced_evenly(count: Count, first: F64) -> List<F64> {
 }
 
 pub fn at_rest(plate: Plate) -> Scene {
+  // This is what the player checks their answer against, so it has every motif, solid and in place.
+  claim result.rings.size == plate.bands.size
+  claim every i, band in plate.bands {
+    ring = result.rings[i]
+    ring.motif == band.motif
+      and ring.is_drawn_as(:frozen)
+      and ring.places.size == band.count
+      and every motif, place in ring.places { is_place_of(place, motif, 0, band.count, 1) }
+  }
+
   rings =
     plate.bands.map(band => Ring { motif: band.motif, places: spaced_evenly(band.count, 0.0) })
   Scene { ware: plate.ware, rings }
@@ -92,6 +102,9 @@ pub fn flashed(plate: Plate, rate: Rate, flash: Flash) -> Scene {
       )
       and ring.is_drawn_as(plate.sighting(i, rate).look)
   }
+
+  // Someone who can't see the picture is told of as many motifs as it has.
+  claim every i, ring in result.rings { ring.places.size == plate.sighting(i, rate).motifs }
 
   rings = plate.bands.map(band => flashed_ring(band, plate.speed, rate, flash))
   Scene { ware: plate.ware, rings, is_lamp_on: true, swirl: F64(flash) }

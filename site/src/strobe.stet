@@ -95,15 +95,15 @@ pub proof fn phases_follow_look(count: Count, one: Speed, other: Speed, rate: Ra
 }
 
 // The word never contradicts the picture. A band that's called frozen is in the same place at each
-// flash, no other band ever is, and one that crawls takes a short step in the direction named.
+// flash, no other band ever is, and one crawls just when it takes a short step that way.
 pub proof fn looks_match_motion(count: Count, speed: Speed, rate: Rate, flash: Flash, next: Flash) {
   require next == flash + 1
 
   spec seen = look(count, speed, rate)
   spec step = phase(count, speed, rate, next) - phase(count, speed, rate, flash)
   claim (seen == :frozen) == (step == 0)
-  claim if seen == :forward { 0 < 6 * step.floor_mod(rate) <= rate }
-  claim if seen == :backward { 0 < 6 * (-step).floor_mod(rate) <= rate }
+  claim (seen == :forward) == (0 < 6 * step.floor_mod(rate) <= rate)
+  claim (seen == :backward) == (0 < 6 * (-step).floor_mod(rate) <= rate)
 
   prove step == slip(count, speed, rate) or step == slip(count, speed, rate) - rate
 }
