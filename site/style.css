@@ -79,7 +79,8 @@ main [role=tabpanel] { margin: 0; padding: 0 }
 h2 + .stars { font-size: 1.9rem }
 h2:focus-visible { outline: none }
 
-.seen { display: inline-flex; align-items: center; gap: 0.3em; font-size: 0.85rem; white-space: nowrap }
+.seen { display: inline-flex; flex-wrap: wrap; align-items: center; justify-content: center; gap: 0 0.3em; font-size: 0.85rem; white-space: nowrap }
+.pace { font-weight: 700 }
 .seen-frozen { color: #9fdcff }
 .seen-doubled { color: #cdb4ff }
 .seen-tripled { color: #f5a9d6 }

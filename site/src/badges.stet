@@ -2,7 +2,7 @@
 import icons { Icon }
 import ./artwork
 import ./plate { Motif, Ware }
-import ./strobe { Look }
+import ./strobe { Motion }
 import ./wording
 
 pub view MotifBadge(motif: Motif, ware: Ware, band: Int) {
@@ -18,9 +18,9 @@ pub view MotifBadge(motif: Motif, ware: Ware, band: Int) {
   </svg>
 }
 
-pub view LookBadge(look: Look) {
-  <span class="seen seen-{look.name}">
-    match look {
+pub view LookBadge(motion: Motion) {
+  <span class="seen seen-{motion.look.name}">
+    match motion.look {
       :frozen => <Icon name={icons.snowflake}/>
       :doubled => <Icon name={icons.layers_2}/>
       :tripled => <Icon name={icons.layers}/>
@@ -28,6 +28,7 @@ pub view LookBadge(look: Look) {
       :backward => <Icon name={icons.rotate_ccw}/>
       :blurred => <Icon name={icons.wind}/>
     }
-    <span>{wording.look_name(look)}</span>
+    <span>{wording.look_name(motion.look)}</span>
+    if motion.pace is some(pace) { " " <span class="pace">"pace {pace}"</span> }
   </span>
 }

@@ -16,7 +16,7 @@ spec fn comes_from(clue: Clue, round: Round) -> Bool {
   round.bursts.has(clue.rate)
     and clue.band < round.counts.size
     and round.counts[clue.band] == clue.count
-    and clue.seen == round.puzzle.secret().sighting(clue.band, clue.rate).look
+    and clue.seen == round.puzzle.secret().sighting(clue.band, clue.rate).motion.look
 }
 
 pub fn gather(round: Round) -> List<Clue> {
@@ -31,7 +31,7 @@ pub fn gather(round: Round) -> List<Clue> {
     for band, named in round.counts {
       count = named else continue
       sighted = evidence.sighting(round, band, rate) else panic("this burst was paid for")
-      clues.push(Clue { band, count, rate, seen: sighted.look })
+      clues.push(Clue { band, count, rate, seen: sighted.motion.look })
     }
   }
 
@@ -52,7 +52,7 @@ spec fn fits_bursts(round: Round, speed: Speed) -> Bool {
   every rate in round.bursts {
     every band, named in round.counts {
       if named is some(count) {
-        strobe.look(count, speed, rate) == round.puzzle.secret().sighting(band, rate).look
+        strobe.look(count, speed, rate) == round.puzzle.secret().sighting(band, rate).motion.look
       }
     }
   }
@@ -67,8 +67,12 @@ pub proof fn fitting_speeds_survive(round: Round, speed: Speed) {
   prove every rate in round.bursts {
     every band, named in round.counts {
       if named is some(count) {
-        gather(round)
-          .has(Clue { band, count, rate, seen: round.puzzle.secret().sighting(band, rate).look })
+        gather(round).has(Clue {
+          band,
+          count,
+          rate,
+          seen: round.puzzle.secret().sighting(band, rate).motion.look,
+        })
       }
     }
   }

@@ -39,7 +39,7 @@ view BandCard(round: Round, band: Size) {
       for count in 1..=max_count { <option value="{count}">"{count}"</option> }
     </select>
     if game.shown_rate is some(rate) and evidence.sighting(round, band, rate) is some(seen) {
-      <p><LookBadge look={seen.look}/><small>{advice(seen.look)}</small></p>
+      <p><LookBadge motion={seen.motion}/><small>{advice(seen.motion.look)}</small></p>
     } else {
       <p><small>"not seen yet"</small></p>
     }

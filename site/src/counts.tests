@@ -10,7 +10,7 @@ test "each card says how to count its band in the burst that's showing" {
     == ["Frozen count them all", "Tripled take a third", "Tripled take a third"]
   fire_at(tab, 36)
   expect tab.texts(css(".band-card p"))
-    == ["Doubled halve them", "Tripled take a third", "Backward count them all"]
+    == ["Doubled halve them", "Tripled take a third", "Backward pace 6 count them all"]
 }
 
 test "a count is kept, can be rubbed out, and doesn't carry over to the next plate" {

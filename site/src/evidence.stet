@@ -38,7 +38,9 @@ pub fn has_unseen_band(round: Round) -> Bool {
   }
 
   for band in 0..round.counts.size {
-    if round.bursts.all(rate => sighting(round, band, rate)?.look == :blurred) { return true }
+    if round.bursts.all(rate => sighting(round, band, rate)?.motion.look == :blurred) {
+      return true
+    }
   }
 
   false

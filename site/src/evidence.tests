@@ -1,9 +1,10 @@
 import test_tabs { BrowserTab, css, wait }
 import ./samples { colors_on_plate, fire_at, middle_of_band, open_round, round_of, solved_round }
+import ./strobe { Motion }
 
 test "a rate that hasn't been paid for shows nothing, even once the answer is right" {
   round = solved_round(1)
-  expect sighting(round, 1, 20) == Sighting { look: :frozen, motifs: 4 }
+  expect sighting(round, 1, 20) == Sighting { motion: Motion { look: :frozen }, motifs: 4 }
   expect picture(round, 20, 0).rings[1].places.size == 4
 
   expect sighting(round, 1, 24) is none and stopped_plate(round) is none

@@ -3,6 +3,7 @@ import ./frames
 import ./open_lamp { Explanations, Lamp, OpenStage }
 import ./plate { Band, Plate }
 import ./strobe { Rate }
+import ./wording
 
 // At a movie's 24 flashes a second, no two of these bands look alike.
 const sample = Plate {
@@ -52,6 +53,7 @@ pub view Lesson(on.play) {
           </button>
         }
       </div>
+      <PaceLesson/>
       <div class="invitation">
         <p>
           "The next plate is a secret. Can you name its speed and its pattern from a few short bursts?"
@@ -59,5 +61,21 @@ pub view Lesson(on.play) {
         <button class="primary" on.click={on.play()}>"Spin a mystery plate"</button>
       </div>
     </section>
+  </div>
+}
+
+view PaceLesson() {
+  sums = sample.bands.filter_map(band => wording.pace_sum(band, sample.speed, @lamp.rate))
+
+  <p>
+    "A crawl's " <strong>"pace"</strong>
+    " is how many repeats it drifts in a second, shown here in slow motion. It's the distance from "
+    "count × speed to the nearest multiple of the flash rate, so it narrows down the speed."
+  </p>
+  <div class="sums hint">
+    for sum in sums { <p>{sum}</p> }
+    if sums.is_empty() {
+      <p>"No band crawls at {@lamp.rate}. Turn the dial to see a pace."</p>
+    }
   </div>
 }

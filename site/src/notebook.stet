@@ -37,7 +37,7 @@ pub view Notebook(round: Round, showing: Rate?, on.watch: Rate) {
         view cell(entry, field) {
           if @motifs.find_where(motif => motif.name == field) is some(band) {
             if evidence.sighting(round, band, entry.rate) is some(seen) {
-              <LookBadge look={seen.look}/>
+              <LookBadge motion={seen.motion}/>
             }
           } else {
             <button

@@ -55,16 +55,16 @@ pub view OpenStage(shown: Plate, edit lamp: Lamp) {
 pub view Explanations(shown: Plate, lamp: Lamp) {
   <ul class="bands" aria-label="The bands, from the center out">
     for i, band in shown.bands key i {
-      look = shown.sighting(i, lamp.rate).look
+      motion = shown.sighting(i, lamp.rate).motion
       <li>
         <MotifBadge motif={band.motif} ware={shown.ware} band={i}/>
         <div>
           <strong>{wording.band(band)}</strong>
           <small>
-            "{wording.advance(band.count, shown.speed, lamp.rate)} a flash, {wording.cause(look)}"
+            "{wording.advance(band.count, shown.speed, lamp.rate)} a flash, {wording.cause(motion.look)}"
           </small>
         </div>
-        if lamp.mode == :strobed { <LookBadge look={look}/> }
+        if lamp.mode == :strobed { <LookBadge motion={motion}/> }
       </li>
     }
   </ul>

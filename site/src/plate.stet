@@ -1,6 +1,6 @@
 // A plate on the wheel, and all that one burst of the lamp tells about it.
 import json { Json }
-import ./strobe { Count, Look, Rate, Speed }
+import ./strobe { Count, Motion, Rate, Speed }
 
 pub table Motif | plural: Str {
   moon          | "Moons"
@@ -33,25 +33,20 @@ Plate is Json
 
 pub fn Plate.motifs(self) -> List<Motif> { @bands.map(band => band.motif) }
 
-// What someone can tell about one band from one burst: how it looks, and how many motifs show.
-pub data Sighting { look: Look, motifs: Int }
+// What someone can tell about one band from one burst: how it moves, and how many motifs show.
+pub data Sighting { motion: Motion, motifs: Int }
 
 pub fn Plate.sighting(self, band: Int, rate: Rate) -> Sighting {
   require 0 <= band < @bands.size
 
   count = @bands[band].count
-  look = strobe.look(count, @speed, rate)
-  Sighting { look, motifs: count * look.copies }
+  motion = strobe.motion(count, @speed, rate)
+  Sighting { motion, motifs: count * motion.look.copies }
 }
 
 // Nobody could tell the two plates apart by a burst at this rate. Each band has the same look, with
 // as many motifs showing, and one that crawls does so at the same pace.
 pub spec fn Plate.shows_like(self, other: Plate, rate: Rate) -> Bool {
-  @bands.size == other.bands.size and every i, band in @bands {
-    seen = @sighting(i, rate)
-    seen == other.sighting(i, rate)
-      and if seen.look is :forward | :backward {
-        strobe.slip(band.count, @speed, rate) == strobe.slip(band.count, other.speed, rate)
-      }
-  }
+  @bands.size == other.bands.size
+    and every band in 0..@bands.size { @sighting(band, rate) == other.sighting(band, rate) }
 }

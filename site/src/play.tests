@@ -23,12 +23,22 @@ test "each burst is written down once, and can be watched again" {
   expect tab.texts(entries) == [
     "20 Doubled Frozen Doubled",
     "18 Frozen Tripled Tripled",
-    "29 Forward Forward Blurred",
-    "31 Backward Backward Blurred",
+    "29 Forward pace 3 Forward pace 4 Blurred",
+    "31 Backward pace 3 Backward pace 4 Blurred",
   ]
   expect tab.texts(css(".caption")) == ["Burst at 20 In slow motion"]
   wait(3.1s)
   expect tab.texts(css(".caption")) == ["Burst at 20 Last flash, held"]
+}
+
+test "a crawl's pace is on its card, in the notebook, and told to a screen reader" {
+  tab = open_round(round_of(:tea, 26, [3, 4, 7]))
+  fire_at(tab, 35)
+  expect tab.texts(css(".band-card .seen")) == ["Blurred", "Backward pace 1", "Blurred"]
+  expect tab.texts(entries) == ["35 Blurred Backward pace 1 Blurred"]
+  expect tab.name_of(css("canvas"))
+    == "The plate at 35 flashes a second. Tulips: blurred. "
+      + "Fish: backward at pace 1, 4 showing. Swallows: blurred."
 }
 
 test "turning the dial shows nothing until a burst is fired" {

@@ -13,7 +13,7 @@ test "a plate is refused if the worn lamp can't tell its speed from another" {
 
 test "a plate is refused if one of its bands is a blur at every rate" {
   hidden = plate_of(41, [2, 3, 5, 6, 13])
-  expect Level.charger.rates().all(rate => hidden.sighting(4, rate).look == :blurred)
+  expect Level.charger.rates().all(rate => hidden.sighting(4, rate).motion.look == :blurred)
   expect Level.charger.speeds().count(other => not can_tell_from(:charger, hidden, other)) == 1
   expect Puzzle.of(:charger, hidden) is none
 }

@@ -100,7 +100,7 @@ pub fn flashed(plate: Plate, rate: Rate, flash: Flash) -> Scene {
         band.count,
         rate,
       )
-      and ring.is_drawn_as(plate.sighting(i, rate).look)
+      and ring.is_drawn_as(plate.sighting(i, rate).motion.look)
   }
 
   // Someone who can't see the picture is told of as many motifs as it has.
@@ -147,7 +147,7 @@ fn places_at(phase: Int, count: Count, rate: Rate) -> List<F64> {
 
 // At every flash, a frozen band has its motifs just where they are when the plate is at rest.
 pub proof fn frozen_band_stands_still(plate: Plate, band: Size, rate: Rate, flash: Flash) {
-  require band < plate.bands.size and plate.sighting(band, rate).look == :frozen
+  require band < plate.bands.size and plate.sighting(band, rate).motion.look == :frozen
 
   spec count = plate.bands[band].count
   spec places = flashed(plate, rate, flash).rings[band].places
@@ -170,7 +170,7 @@ pub proof fn alike_plates_are_drawn_alike(one: Plate, other: Plate, rate: Rate, 
     )
   } by {
     prove band.motif == one.motifs()[i] and band.motif == other.bands[i].motif
-    if one.sighting(i, rate).look != :blurred {
+    if one.sighting(i, rate).motion.look != :blurred {
       prove band == other.bands[i]
       strobe.phases_follow_look(band.count, one.speed, other.speed, rate, flash)
     }

@@ -51,6 +51,27 @@ pub fn look(count: Count, speed: Speed, rate: Rate) -> Look {
   :blurred
 }
 
+// A band's look, and its pace if it crawls, in repeats a second.
+pub data Motion { look: Look, pace: Int? = none }
+
+pub fn motion(count: Count, speed: Speed, rate: Rate) -> Motion {
+  claim result.look == look(count, speed, rate)
+  claim (result.pace is not none) == (result.look is :forward | :backward)
+
+  // The pace is the distance from count × speed to a multiple of the rate, and none is nearer.
+  claim if result.pace is some(pace) {
+    (any times: Int { (count * speed - times * rate).abs() == pace })
+      and every times: Int { (count * speed - times * rate).abs() >= pace }
+  }
+
+  ahead = slip(count, speed, rate)
+  match look(count, speed, rate) {
+    :forward => Motion { look: :forward, pace: ahead }
+    :backward => Motion { look: :backward, pace: rate - ahead }
+    other => Motion { look: other }
+  }
+}
+
 // Where a flash catches a band: how far past the top its next motif is, in `rate`ths of a repeat.
 // With `later`, it's for the flash that comes so many after that one.
 pub fn phase(count: Count, speed: Speed, rate: Rate, flash: Flash, later: u8 = 0) -> Int {
@@ -80,13 +101,9 @@ pub fn phases(count: Count, speed: Speed, rate: Rate, flash: Flash) -> List<Int>
   }
 }
 
-// The phases tell nothing of the speed but the look, and how fast a crawl is.
+// The phases tell nothing of the speed but the look and the pace.
 pub proof fn phases_follow_look(count: Count, one: Speed, other: Speed, rate: Rate, flash: Flash) {
-  spec seen = look(count, one, rate)
-
-  require look(count, other, rate) == seen
-  require if seen is :forward | :backward { slip(count, one, rate) == slip(count, other, rate) }
-
+  require motion(count, one, rate) == motion(count, other, rate)
   claim phases(count, one, rate, flash) == phases(count, other, rate, flash)
 
   // Each speed reaches its phase only by way of its slip.

@@ -16,6 +16,12 @@ test "a crawl ends at a sixth of a repeat" {
   expect look(1, 20, 24) == :backward and look(1, 19, 24) == :blurred
 }
 
+test "only a crawl has a pace, which is measured to the nearest multiple of the rate" {
+  expect motion(4, 26, 35) == Motion { look: :backward, pace: 1 }
+  expect motion(7, 30, 23) == Motion { look: :forward, pace: 3 }
+  expect motion(1, each(24, 12, 8, 6), 24).pace is none
+}
+
 // Follows each motif round the wheel, and gives their places in (count × rate)ths of a turn.
 fn places(count: Count, speed: Speed, rate: Rate, flash: Int) -> List<Int> {
   List.filled_by(count, motif => (motif * rate + flash * speed * count) % (count * rate)).sorted()

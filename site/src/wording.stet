@@ -1,6 +1,6 @@
 // The page's words for what the lamp shows.
 import ./plate { Band, Motif, Sighting }
-import ./strobe { Count, Look, Rate, Speed }
+import ./strobe { Count, Look, Motion, Rate, Speed }
 
 // This gives "7 swallows", or "1 moon".
 pub fn band(of: Band) -> Text {
@@ -43,13 +43,32 @@ pub fn advance(count: Count, speed: Speed, rate: Rate) -> Text {
   if whole == 0 { "{fraction} of a repeat" } else { "{whole} + {fraction} repeats" }
 }
 
+fn at_pace(motion: Motion) -> Text {
+  if motion.pace is some(pace) { " at pace {pace}" } else { "" }
+}
+
+// The sum that gives a band's pace, if it crawls.
+pub fn pace_sum(of: Band, speed: Speed, rate: Rate) -> Text? {
+  motion = strobe.motion(of.count, speed, rate)
+  pace = try motion.pace
+  passing = of.count * speed
+  (side, nearest) = if motion.look == :forward {
+    ("over", passing - pace)
+  } else {
+    ("under", passing + pace)
+  }
+
+  "{band(of)} × {speed} = {passing}, which is {pace} {side} {nearest / rate} × {rate}: "
+    + "{motion.look.name}{at_pace(motion)}."
+}
+
 // All that the picture of a burst tells, for someone who can't see it.
 pub fn burst(rate: Rate, motifs: [Motif], sighting: fn(Size) -> Sighting?) -> Text {
   var text = "The plate at {rate} flashes a second."
   for i, motif in motifs {
     seen = sighting(i) else continue
     showing = if seen.motifs > 0 { ", {seen.motifs} showing" } else { "" }
-    text.add(" {motif.plural}: {seen.look.name}{showing}.")
+    text.add(" {motif.plural}: {seen.motion.look.name}{at_pace(seen.motion)}{showing}.")
   }
 
   text
