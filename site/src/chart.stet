@@ -34,7 +34,10 @@ pub view Chart(round: Round) {
     </div>
     <div class="reasoning hint" aria-live="polite">
       if not game.is_helped {
-        <p>"A band freezes when its count × the speed is a multiple of the flash rate."</p>
+        <p>
+          "A band freezes when its count × the speed is a multiple of the flash rate. "
+          "A crawl's pace is how far that is from the nearest multiple."
+        </p>
       } else if round.bursts.is_empty() {
         <p>"Fire a burst and count a band. Speeds that don't fit will be crossed out."</p>
       } else if @known.is_empty() {
@@ -107,10 +110,15 @@ view Forecast(possible: List<Speed>, round: Round) {
 view Objection(speed: Speed, known: List<Clue>, round: Round) {
   clue = known.first_where(each => not each.allows(speed)) else return
   motifs = round.puzzle.motifs()[clue.band].plural.lower_ascii()
-  expected = strobe.look(clue.count, speed, clue.rate)
+  expected = strobe.motion(clue.count, speed, clue.rate)
 
   <p class="warning">
-    "Why not {speed}? In the burst at {clue.rate}, a band of {clue.count} would have "
-    "{wording.past_tense(expected)}, but the {motifs} had {wording.past_tense(clue.seen)}."
+    "Why not {speed}? In the burst at {clue.rate}, "
+    if expected.look == clue.seen.look and clue.seen.pace is some(pace) {
+      "the {motifs} would have {wording.past_tense(expected)}, not {pace}."
+    } else {
+      "a band of {clue.count} would have {wording.past_tense(expected)}, "
+      "but the {motifs} had {wording.past_tense(clue.seen)}."
+    }
   </p>
 }

@@ -86,6 +86,23 @@ test "a speed that's crossed out says why" {
     == "Why not 27? In the burst at 24, a band of 4 would have doubled, but the fish had frozen."
 }
 
+test "a crawl's pace crosses out speeds that its look would leave" {
+  tab = open_round(round_of(:tea, 26, [3, 4, 7]))
+  fire_at(tab, 35)
+  tab.type("Count of fish", "4")
+  expect tab.texts(possible) == ["26"]
+
+  tab.click("Speed 43, crossed out")
+  expect tab.texts(reasoning)[1]
+    == "Why not 43? In the burst at 35, the fish would have crawled backward at pace 3, not 1."
+
+  // This has the right pace, but goes the other way.
+  tab.click("Speed 44, crossed out")
+  expect tab.texts(reasoning)[1]
+    == "Why not 44? In the burst at 35, a band of 4 would have crawled forward at pace 1, "
+      + "but the fish had crawled backward at pace 1."
+}
+
 test "counting a doubled band's ghosts is noticed when no speed fits" {
   tab = open_tea_plate()
   fire_at(tab, 14)

@@ -5,18 +5,18 @@ import ./level { Level }
 import ./plate { Plate }
 import ./puzzle
 import ./round { Round }
-import ./strobe { Count, Look, Rate, Speed }
+import ./strobe { Count, Motion, Rate, Speed }
 
-// At `rate`, a band that the player believes to have `count` motifs looked like this.
-pub data Clue { band: Size, count: Count, rate: Rate, seen: Look }
+// At `rate`, a band that the player believes to have `count` motifs had this look and pace.
+pub data Clue { band: Size, count: Count, rate: Rate, seen: Motion }
 
-pub fn Clue.allows(self, speed: Speed) -> Bool { strobe.look(@count, speed, @rate) == @seen }
+pub fn Clue.allows(self, speed: Speed) -> Bool { strobe.motion(@count, speed, @rate) == @seen }
 
 spec fn comes_from(clue: Clue, round: Round) -> Bool {
   round.bursts.has(clue.rate)
     and clue.band < round.counts.size
     and round.counts[clue.band] == clue.count
-    and clue.seen == round.puzzle.secret().sighting(clue.band, clue.rate).motion.look
+    and clue.seen == round.puzzle.secret().sighting(clue.band, clue.rate).motion
 }
 
 pub fn gather(round: Round) -> List<Clue> {
@@ -31,7 +31,7 @@ pub fn gather(round: Round) -> List<Clue> {
     for band, named in round.counts {
       count = named else continue
       sighted = evidence.sighting(round, band, rate) else panic("this burst was paid for")
-      clues.push(Clue { band, count, rate, seen: sighted.motion.look })
+      clues.push(Clue { band, count, rate, seen: sighted.motion })
     }
   }
 
@@ -52,7 +52,7 @@ spec fn fits_bursts(round: Round, speed: Speed) -> Bool {
   every rate in round.bursts {
     every band, named in round.counts {
       if named is some(count) {
-        strobe.look(count, speed, rate) == round.puzzle.secret().sighting(band, rate).motion.look
+        strobe.motion(count, speed, rate) == round.puzzle.secret().sighting(band, rate).motion
       }
     }
   }
@@ -67,12 +67,8 @@ pub proof fn fitting_speeds_survive(round: Round, speed: Speed) {
   prove every rate in round.bursts {
     every band, named in round.counts {
       if named is some(count) {
-        gather(round).has(Clue {
-          band,
-          count,
-          rate,
-          seen: round.puzzle.secret().sighting(band, rate).motion.look,
-        })
+        gather(round)
+          .has(Clue { band, count, rate, seen: round.puzzle.secret().sighting(band, rate).motion })
       }
     }
   }
@@ -98,12 +94,12 @@ pub proof fn only_true_speed_survives(round: Round, speed: Speed) {
 spec fn look_alike(one: Speed, other: Speed, counts: [Count?], rate: Rate) -> Bool {
   every named in counts {
     if named is some(count) {
-      strobe.look(count, one, rate) == strobe.look(count, other, rate)
+      strobe.motion(count, one, rate) == strobe.motion(count, other, rate)
     }
   }
 }
 
-// Groups the speeds at which bands of these counts would all look the same in a burst at `rate`.
+// Groups the speeds at which bands of these counts would have the same looks and paces at `rate`.
 pub fn lookalikes(speeds: [Speed], counts: [Count?], rate: Rate) -> List<List<Speed>> {
   // No speed is left out or made up, and no group is empty.
   claim every speed in speeds {
@@ -123,18 +119,18 @@ pub fn lookalikes(speeds: [Speed], counts: [Count?], rate: Rate) -> List<List<Sp
     }
   }
 
-  var groups = Map<List<Look?>, List<Speed>>()
+  var groups = Map<List<Motion?>, List<Speed>>()
   for speed in speeds {
-    invariant every looks, group in groups {
-      every member in group { looks_of(counts, member, rate) == looks }
+    invariant every motions, group in groups {
+      every member in group { motions_of(counts, member, rate) == motions }
     }
 
-    groups.get_or_insert(looks_of(counts, speed, rate), []).push(speed)
+    groups.get_or_insert(motions_of(counts, speed, rate), []).push(speed)
   }
 
   prove every one in speeds {
     every other in speeds {
-      (looks_of(counts, one, rate) == looks_of(counts, other, rate))
+      (motions_of(counts, one, rate) == motions_of(counts, other, rate))
         == look_alike(one, other, counts, rate)
     }
   }
@@ -142,8 +138,8 @@ pub fn lookalikes(speeds: [Speed], counts: [Count?], rate: Rate) -> List<List<Sp
   groups.values()
 }
 
-fn looks_of(counts: [Count?], speed: Speed, rate: Rate) -> List<Look?> {
-  counts.map(named => named.map(count => strobe.look(count, speed, rate)))
+fn motions_of(counts: [Count?], speed: Speed, rate: Rate) -> List<Motion?> {
+  counts.map(named => named.map(count => strobe.motion(count, speed, rate)))
 }
 
 pub type Advice = divide_speed | keep_trying | turn_dial | count_again

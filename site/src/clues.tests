@@ -38,3 +38,8 @@ test "the forecast goes by each band that has a count, and by no other" {
   expect lookalikes(speeds, [none, 4, 6], 16) == [[24, 48], [30], [36]]
   expect lookalikes([], [3, 4, 7], 16).is_empty()
 }
+
+// Four motifs crawl backward at all of these, at paces 5, 1, 3 and 1.
+test "the forecast tells crawls apart by their pace" {
+  expect lookalikes([25, 26, 43, 61], [4], 35) == [[25], [26, 61], [43]]
+}

@@ -16,10 +16,8 @@ pub table look_name(look: Look) -> Str {
   :blurred  => "Blurred"
 }
 
-pub table past_tense(look: Look) -> Str {
-  :forward  => "crawled forward"
-  :backward => "crawled backward"
-  else      => look.name
+pub fn past_tense(motion: Motion) -> Text {
+  if motion.pace is none { motion.look.name } else { "crawled {motion.look.name}{at_pace(motion)}" }
 }
 
 // How the repeats that a band advances between flashes give it this look.
