@@ -1,0 +1,29 @@
+// A slow, plain version of the rules for settling. It shares no code with the page's.
+import ./level { Level }
+import ./plate { Plate }
+import ./strobe { Rate }
+
+fn seen(count: Int, speed: Int, rate: Int) -> Text {
+  var multiple = 0
+  while 2 * (count * speed - multiple) > rate { multiple += rate }
+  drift = count * speed - multiple
+  if drift == 0 { return "frozen" }
+  if 2 * drift.abs() == rate { return "doubled" }
+  if 3 * drift.abs() == rate { return "tripled" }
+  if 6 * drift.abs() <= rate { "crawling by {drift}" } else { "blurred" }
+}
+
+pub fn settles(level: Level, plate: Plate, bursts: [Rate]) -> Bool {
+  for band in plate.bands {
+    if bursts.all(rate => seen(band.count, plate.speed, rate) == "blurred") { return false }
+  }
+
+  for other in level.slowest..=level.fastest {
+    is_alike = bursts.all(rate => plate.bands.all(band => {
+      seen(band.count, other, rate) == seen(band.count, plate.speed, rate)
+    }))
+    if is_alike and other != plate.speed { return false }
+  }
+
+  true
+}
