@@ -14,7 +14,7 @@ test "no screen has to be scrolled sideways, at the narrowest width of each layo
 
   // Each of these five bands crawls backward at some rate, which is the longest word.
   var round = round_of(:charger, 41, [2, 3, 5, 6, 8])
-  for rate in round.puzzle.level.rates() { round.fire(rate) }
+  for rate in round.puzzle.rates() { round.fire(rate) }
   for band, count in [2, 3, 5, 6, 8] { round.name_count(band, count) }
   round.name_speed(41)
 

@@ -83,7 +83,7 @@ pub proof fn true_speed_survives(round: Round) {
 // Nor does it leave any other speed, once the counts are right and every rate has been tried.
 pub proof fn only_true_speed_survives(round: Round, speed: Speed) {
   require every band in 0..round.counts.size { round.has_right_count(band) }
-  require every rate in round.puzzle.level.rates() { round.bursts.has(rate) }
+  require every rate in round.puzzle.rates() { round.bursts.has(rate) }
   require possible_speeds(round.puzzle.level, gather(round)).has(speed)
   claim speed == round.puzzle.secret().speed
 

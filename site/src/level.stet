@@ -16,6 +16,7 @@ const worn_lamp_rates: List<Rate> = [12, 15, 16, 18, 20, 24, 30, 36]
 
 pub fn Level.next(self) -> Level? { Level.all.get(Int(self) + 1) }
 
+// The lamp for an ordinary round. An appraisal has its own.
 pub fn Level.rates(self) -> List<Rate> {
   if self == :charger { worn_lamp_rates } else { all_rates }
 }

@@ -22,6 +22,7 @@ pub fn settles(level: Level, plate: Plate, bursts: [Rate]) -> Bool {
     is_alike = bursts.all(rate => plate.bands.all(band => {
       seen(band.count, other, rate) == seen(band.count, plate.speed, rate)
     }))
+
     if is_alike and other != plate.speed { return false }
   }
 

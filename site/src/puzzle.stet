@@ -1,12 +1,24 @@
 // Dealing. Chance proposes plates, and only one that the lamp can identify becomes a Puzzle.
 import json { Json }
 import random
-import ./level { Level }
+import ./appraisal
+import ./level { Level, all_rates }
 import ./plate { Band, Motif, Plate, Ware }
-import ./strobe { Count, Speed }
+import ./strobe { Count, Rate, Speed }
 
-pub type Puzzle { pub readonly level: Level, plate: Plate }
-  claim is_fair(@level, @plate)
+pub table Kind | title: Str {
+  ordinary     | "Ordinary"
+  appraisal    | "Appraisal"
+}
+
+pub type Puzzle {
+  pub readonly level: Level,
+  plate: Plate,
+  // Only an appraisal has a lamp of its own.
+  lamp: List<Rate>? = none,
+}
+  claim is_fair(@level, @plate, @lamp else @level.rates())
+  claim if @lamp is some(rates) { appraisal.is_fit_lamp(@level, @plate, rates) }
   // There are several bands, each with its own count, and its own motif for the page to call it by.
   claim @plate.bands.size >= 3
   // allow(slow-guard): there are only eight motifs, so it ends by the ninth band
@@ -18,12 +30,21 @@ pub type Puzzle { pub readonly level: Level, plate: Plate }
 
 pub Puzzle is Json
 
-pub fn Puzzle.of(level: Level, take plate: Plate) -> Puzzle? {
-  claim (result is not none) == (has_varied_bands(plate) and is_fair(level, plate))
-  claim if result is some(puzzle) { puzzle.level == level and puzzle.plate == plate }
+pub fn Puzzle.of(level: Level, take plate: Plate, take lamp: List<Rate>? = none) -> Puzzle? {
+  claim (result is not none) == (has_varied_bands(plate) and suits_lamp(level, plate, lamp))
+  claim if result is some(puzzle) {
+    puzzle.level == level and puzzle.plate == plate and puzzle.lamp == lamp
+  }
 
-  if has_varied_bands(plate) and is_fair(level, plate) { Puzzle { level, plate } } else { none }
+  if not has_varied_bands(plate) or not suits_lamp(level, plate, lamp) { return none }
+  Puzzle { level, plate, lamp }
 }
+
+pub fn Puzzle.kind(self) -> Kind {
+  if @lamp is none { :ordinary } else { :appraisal }
+}
+
+pub fn Puzzle.rates(self) -> List<Rate> { @lamp else @level.rates() }
 
 // The player is told the plate's ware and its motifs from the start.
 pub fn Puzzle.ware(self) -> Ware { @plate.ware }
@@ -43,21 +64,28 @@ fn has_varied_bands(plate: Plate) -> Bool {
   plate.bands.size >= 3
 }
 
-// Some rate tells the plate's speed from each other one, and some rate lets each band be counted.
-fn is_fair(level: Level, plate: Plate) -> Bool {
-  level.slowest <= plate.speed <= level.fastest
-    and level.speeds().all(other => other == plate.speed or can_tell_from(level, plate, other))
-    and plate.bands.all(band => can_count(level, band.count, plate.speed))
+fn suits_lamp(level: Level, plate: Plate, lamp: List<Rate>?) -> Bool {
+  match lamp {
+    none => is_fair(level, plate, level.rates())
+    some(rates) => is_fair(level, plate, rates) and appraisal.is_fit_lamp(level, plate, rates)
+  }
 }
 
-fn can_tell_from(level: Level, plate: Plate, other: Speed) -> Bool {
-  level.rates().any(rate => plate.bands.any(band => {
+// Some rate tells the plate's speed from each other one, and some rate lets each band be counted.
+fn is_fair(level: Level, plate: Plate, rates: [Rate]) -> Bool {
+  level.slowest <= plate.speed <= level.fastest
+    and level.speeds().all(other => other == plate.speed or can_tell_from(rates, plate, other))
+    and plate.bands.all(band => can_count(rates, band.count, plate.speed))
+}
+
+fn can_tell_from(rates: [Rate], plate: Plate, other: Speed) -> Bool {
+  rates.any(rate => plate.bands.any(band => {
     strobe.look(band.count, plate.speed, rate) != strobe.look(band.count, other, rate)
   }))
 }
 
-fn can_count(level: Level, count: Count, speed: Speed) -> Bool {
-  level.rates().any(rate => strobe.look(count, speed, rate) != :blurred)
+fn can_count(rates: [Rate], count: Count, speed: Speed) -> Bool {
+  rates.any(rate => strobe.look(count, speed, rate) != :blurred)
 }
 
 // Nobody can fit all the evidence and still be wrong. A plate that looks like the puzzle's at every
@@ -65,7 +93,7 @@ fn can_count(level: Level, count: Count, speed: Speed) -> Bool {
 pub proof fn only_one_answer_fits(puzzle: Puzzle, rival: Plate) {
   require puzzle.level.slowest <= rival.speed <= puzzle.level.fastest
   require rival.bands.size == puzzle.plate.bands.size
-  require every rate in puzzle.level.rates() {
+  require every rate in puzzle.rates() {
     every band in 0..rival.bands.size {
       rival.sighting(band, rate) == puzzle.plate.sighting(band, rate)
     }
@@ -80,19 +108,25 @@ pub proof fn only_one_answer_fits(puzzle: Puzzle, rival: Plate) {
   prove every band in 0..rival.bands.size {
     rival.bands[band].count == puzzle.plate.bands[band].count
   } by {
-    prove can_count(puzzle.level, puzzle.plate.bands[band].count, puzzle.plate.speed)
+    prove can_count(puzzle.rates(), puzzle.plate.bands[band].count, puzzle.plate.speed)
   }
 
-  prove not can_tell_from(puzzle.level, puzzle.plate, rival.speed)
+  prove not can_tell_from(puzzle.rates(), puzzle.plate, rival.speed)
 }
 
-// Nearly every plate is fair, so this seldom has to paint a second.
-pub fn deal(level: Level, seed: Int) -> Puzzle {
-  claim result.level == level
+// Nearly every ordinary plate is fair, and about one try in three makes an appraisal.
+pub fn deal(level: Level, seed: Int, kind: Kind = :ordinary) -> Puzzle {
+  claim result.level == level and result.kind() == kind
 
   var rng = random.new(seed)
   loop {
-    if Puzzle.of(level, paint_plate(level, edit rng)) is some(puzzle) { return puzzle }
+    lamp = if kind == :appraisal {
+      some(rng.sample(all_rates, appraisal.lamp_size).sorted())
+    } else {
+      none
+    }
+
+    if Puzzle.of(level, paint_plate(level, edit rng), lamp: lamp) is some(puzzle) { return puzzle }
   }
 }
 

@@ -14,7 +14,9 @@ test "a plate is refused if the worn lamp can't tell its speed from another" {
 test "a plate is refused if one of its bands is a blur at every rate" {
   hidden = plate_of(41, [2, 3, 5, 6, 13])
   expect Level.charger.rates().all(rate => hidden.sighting(4, rate).motion.look == :blurred)
-  expect Level.charger.speeds().count(other => not can_tell_from(:charger, hidden, other)) == 1
+  expect Level.charger.speeds()
+      .count(other => not can_tell_from(Level.charger.rates(), hidden, other))
+    == 1
   expect Puzzle.of(:charger, hidden) is none
 }
 
@@ -25,13 +27,13 @@ test "a plate is refused if its speed isn't one of the level's" {
 
 test "a plate is refused if two of its bands share a count" {
   counts: List<Count> = each([4, 4, 4], [4, 4, 7], [4, 7, 4], [3, 7, 7])
-  expect is_fair(:tea, plate_of(30, counts))
+  expect is_fair(:tea, plate_of(30, counts), all_rates)
   expect Puzzle.of(:tea, plate_of(30, counts)) is none
 }
 
 test "a plate is refused if it has only one or two bands" {
   few = each(plate_of(30, [4]), plate_of(30, [4, 7]))
-  expect is_fair(:tea, few)
+  expect is_fair(:tea, few, all_rates)
   expect Puzzle.of(:tea, few) is none
 }
 

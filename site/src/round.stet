@@ -16,7 +16,7 @@ pub type Round {
   pub readonly is_stopped: Bool = false,
 }
   claim @counts.size == @puzzle.band_count()
-  claim every rate in @bursts { @puzzle.level.rates().has(rate) }
+  claim every rate in @bursts { @puzzle.rates().has(rate) }
   // No move swaps the plate or takes a burst back, and none changes a round that's over.
   claim every method {
     @puzzle == old @puzzle and (old @bursts).is_prefix_of(@bursts)
@@ -37,11 +37,11 @@ pub fn Round.new(take puzzle: Puzzle) -> Round {
 
 // Only a new rate costs a burst, so watching one again is free.
 pub fn Round.fire(edit self, rate: Rate) {
-  spec is_new = (old @puzzle).level.rates().has(rate) and not old @bursts.has(rate)
+  spec is_new = (old @puzzle).rates().has(rate) and not old @bursts.has(rate)
   claim @bursts == if is_new and not @is_stopped { old @bursts + [rate] } else { old @bursts }
   claim identical(self, Round { ..old self, bursts: @bursts })
 
-  if @is_stopped or @bursts.has(rate) or not @puzzle.level.rates().has(rate) { return }
+  if @is_stopped or @bursts.has(rate) or not @puzzle.rates().has(rate) { return }
   @bursts.push(rate)
 }
 

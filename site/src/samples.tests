@@ -21,6 +21,8 @@ pub fn round_of(level: Level, speed: Speed, counts: [Count]) -> Round {
   Round(Puzzle.of(level, plate_of(speed, counts)) else panic("the sample isn't fair"))
 }
 
+pub const lamp_a: List<Rate> = [12, 14, 23, 25, 27, 28, 33, 34]
+
 pub fn open_round(take round: Round, browser: Str = "tab") -> BrowserTab {
   tab = open_blank_tab(browser: browser)
   tab.store(:local, "progress", json.encode(Progress { round }))

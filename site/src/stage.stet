@@ -17,7 +17,7 @@ pub view Stage(round: Round) {
       <Spinning round={round}/>
     }
     <Dial
-      rates={round.puzzle.level.rates()}
+      rates={round.puzzle.rates()}
       rate={game.tuned_rate}
       tried={round.bursts}
       on.tune={game.tune(value)}
