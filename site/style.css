@@ -77,6 +77,9 @@ main [role=tabpanel] { margin: 0; padding: 0 }
 .stars { display: inline-flex; gap: 0.1em; color: #66728c; font-size: 1.15rem }
 .stars .earned svg { color: var(--gilt); fill: currentColor }
 h2 + .stars { font-size: 1.9rem }
+.seal { display: inline-flex; color: #4a3607; font-size: 1.9rem }
+.seal svg { fill: var(--gilt); stroke-width: 1.5 }
+h2 + .seal { font-size: 2.8rem }
 h2:focus-visible { outline: none }
 
 .seen { display: inline-flex; flex-wrap: wrap; align-items: center; justify-content: center; gap: 0 0.3em; font-size: 0.85rem; white-space: nowrap }

@@ -23,6 +23,7 @@ claim never uses Puzzle.secret except [
   evidence.sighting,
   evidence.picture,
   evidence.stopped_plate,
+  Round.is_right,
   Round.is_won,
   Progress.stop_wheel,
 ]

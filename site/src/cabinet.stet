@@ -2,9 +2,8 @@
 import extra/data_table/pagination
 import ./game
 import ./progress { Trophy }
-import ./round { stars_for }
 import ./scene
-import ./stars { Stars }
+import ./stars { Seal, Stars }
 import ./wheel { Wheel }
 import ./wording
 
@@ -15,13 +14,14 @@ pub view Cabinet(on.play) {
   live pages = game.trophies.size.ceil_div(plates_a_page)
   live page_number = min(@wanted_page, max(@pages, 1))  // The saved plates may have been erased.
   live newest_first = game.trophies.reversed()
-  live star_count = game.trophies.sum(trophy => stars_for(trophy.bursts))
+  live star_count = game.trophies.sum(trophy => trophy.stars())
 
   <section class="desk">
     <div class="spread">
       <h2>"Your cabinet"</h2>
       <p class="muted totals">
-        "{game.trophies.size.with_noun("plate", "plates")}, {@star_count.with_noun("star", "stars")}"
+        "{game.trophies.size.with_noun("plate", "plates")}, {@star_count.with_noun("star", "stars")}, "
+        {game.seal_count.with_noun("seal", "seals")}
       </p>
     </div>
     if game.trophies.is_empty() {
@@ -58,6 +58,6 @@ view Exhibit(trophy: Trophy) {
     <small class="hint">
       "{trophy.plate.speed} turns a second, {trophy.bursts.with_noun("burst", "bursts")}"
     </small>
-    <Stars earned={stars_for(trophy.bursts)}/>
+    if trophy.has_seal { <Seal/> } else { <Stars earned={trophy.stars()}/> }
   </li>
 }

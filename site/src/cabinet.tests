@@ -1,7 +1,7 @@
 import json
 import test_tabs { css, open_tab }
 import ./progress { Progress }
-import ./samples { open_round, plate_of, solved_round, stop_wheel }
+import ./samples { answered, appraisal_after, open_round, plate_of, solved_round, stop_wheel }
 
 with test_tabs
 
@@ -11,7 +11,7 @@ test "a solved plate is kept once, even if the page is reloaded while the wheel 
   tab.reload()
   tab.click("Spin another")
   tab.click("Cabinet")
-  expect tab.texts(css(".totals")) == ["1 plate, 2 stars"]
+  expect tab.texts(css(".totals")) == ["1 plate, 2 stars, 0 seals"]
   expect tab.texts(css(".shelves li")) == ["Delft tea plate 30 turns a second, 4 bursts"]
   expect tab.count(css(".shelves .earned")) == 2
   expect tab.name_of(css("canvas")) == "3 tulips, 4 fish, 7 swallows"
@@ -41,7 +41,7 @@ test "a plate that fooled the player isn't kept" {
   tab.click("Speed 50")
   stop_wheel(tab)
   tab.click("Cabinet")
-  expect tab.texts(css(".totals")) == ["0 plates, 0 stars"]
+  expect tab.texts(css(".totals")) == ["0 plates, 0 stars, 0 seals"]
   tab.click("Go to the wheel")
   expect tab.is_visible("Spin another")
 }
@@ -56,7 +56,7 @@ test "the oldest of thirteen plates is on a second page" {
   tab = open_tab("/")
   tab.store(:local, "progress", json.encode(Progress { trophies }))
   tab.click("Cabinet")
-  expect tab.texts(css(".totals")) == ["13 plates, 21 stars"]
+  expect tab.texts(css(".totals")) == ["13 plates, 21 stars, 0 seals"]
   expect tab.count(css(".shelves li")) == 12
   tab.click(css("nav button", text: "2"))
   expect tab.texts(css(".shelves li")) == ["Delft tea plate 20 turns a second, 1 burst"]
@@ -79,7 +79,7 @@ test "the cabinet outlives a saved round that can't be read" {
   tab.reload()
   expect tab.is_visible("Fire a burst")
   tab.click("Cabinet")
-  expect tab.texts(css(".totals")) == ["1 plate, 3 stars"]
+  expect tab.texts(css(".totals")) == ["1 plate, 3 stars, 0 seals"]
   expect tab.stored(:local, "progress.unread") == damaged
 }
 
@@ -89,7 +89,7 @@ test "a cabinet that's erased from the browser doesn't come back" {
   tab.reload()
   tab.click("Cabinet")
   tab.store(:local, "progress", none)
-  expect tab.texts(css(".totals")) == ["0 plates, 0 stars"]
+  expect tab.texts(css(".totals")) == ["0 plates, 0 stars, 0 seals"]
 }
 
 test "a cabinet that shrinks under its last page shows the last that's left" {
@@ -104,4 +104,31 @@ test "a cabinet that shrinks under its last page shows the last that's left" {
     tab.store(:local, "progress", json.encode(Progress { trophies: List.filled(kept, trophy) }))
     expect tab.count(css(".shelves li")) == shown
   }
+}
+
+test "a proved plate is kept with a seal, and no stars" {
+  tab = open_round(answered(appraisal_after([12, 23]), 30, [3, 4, 7]))
+  stop_wheel(tab)
+  expect tab.texts(css("h2")) == ["Proved"]
+  expect tab.count(css(".seal")) == 1 and tab.count(css(".stars")) == 0
+
+  tab.reload()
+  tab.click("Cabinet")
+  expect tab.texts(css(".totals")) == ["1 plate, 0 stars, 1 seal"]
+  expect tab.texts(css(".shelves li")) == ["Delft tea plate 30 turns a second, 2 bursts"]
+  expect tab.name_of(css(".seal")) == "Gold seal" and tab.count(css(".stars")) == 0
+}
+
+test "an appraisal that's unsettled or wrong isn't kept" {
+  (round, verdict) = each(
+    (answered(appraisal_after([12, 14, 28]), 30, [3, 4, 7]), "Right, but not proved"),
+    (answered(appraisal_after([14, 23, 25]), 30, [3, 4, 7]), "Right, but not proved"),
+    (answered(appraisal_after([12, 23]), 30, [6, 4, 7]), "The lamp fooled you"),
+  )
+  tab = open_round(round)
+  stop_wheel(tab)
+  expect tab.texts(css("h2")) == [verdict] and tab.count(css(".seal, .stars")) == 0
+  expect not tab.is_visible("Move up to a dinner plate")
+  tab.click("Cabinet")
+  expect tab.texts(css(".totals")) == ["0 plates, 0 stars, 0 seals"]
 }

@@ -56,7 +56,8 @@ pub proof fn only_paid_bursts_show(one: Round, other: Round, band: Size, rate: R
   claim if band < one.counts.size { sighting(one, band, rate) == sighting(other, band, rate) }
   claim identical(picture(one, rate, flash), picture(other, rate, flash))
   claim identical(picture(one, none, flash), picture(other, none, flash))
-  claim stopped_plate(one) == stopped_plate(other) and one.is_won() == other.is_won()
+  claim stopped_plate(one) == stopped_plate(other)
+  claim one.is_right() == other.is_right() and one.is_won() == other.is_won()
 
   if one.bursts.has(rate) {
     scene.alike_plates_are_drawn_alike(one.puzzle.secret(), other.puzzle.secret(), rate, flash)

@@ -20,6 +20,7 @@ live saved = storage.slot(storage_key, @salvaged)
 pub live current = @saved.value.round
 pub live is_helped = @saved.value.is_helped
 pub live trophies = @saved.value.trophies
+pub live seal_count = @saved.value.seal_count()
 
 var wanted_rate: Rate = 24
 var watched_rate: Rate? = none

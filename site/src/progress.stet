@@ -2,10 +2,15 @@
 import json { Json, RawJson }
 import ./level { Level }
 import ./plate { Plate }
-import ./round { Round }
+import ./round { Round, stars_for }
+import ./settling
 
-// A solved plate, and how many bursts it took.
-pub data Trophy { level: Level, plate: Plate, bursts: Size }
+// A solved plate, and how many bursts it took. One that was proved in an appraisal has a seal.
+pub data Trophy { level: Level, plate: Plate, bursts: Size, has_seal: Bool = false }
+
+pub fn Trophy.stars(self) -> Int {
+  if @has_seal { 0 } else { stars_for(@bursts) }
+}
 
 pub data Progress {
   round: Round? = none,
@@ -59,7 +64,11 @@ pub fn Progress.stop_wheel(edit self) {
       and kept.level == played.puzzle.level
       and kept.plate == played.puzzle.secret()
       and kept.bursts == played.bursts.size
+      and kept.has_seal == played.is_appraisal()
   }
+
+  // A seal is given just when an appraisal's answer is right and its bursts settled the plate.
+  claim @seal_count() == old @seal_count() + (if old @deserves_seal() { 1 } else { 0 })
 
   // The wheel stops if the answer is whole, and that answer is judged as it was given.
   claim match old @round {
@@ -76,8 +85,25 @@ pub fn Progress.stop_wheel(edit self) {
   }
 }
 
+pub fn Progress.seal_count(self) -> Int { @trophies.count(trophy => trophy.has_seal) }
+
+spec fn Progress.deserves_seal(self) -> Bool {
+  played = @round else return false
+  plate = played.puzzle.secret()
+  played.puzzle.kind() == :appraisal
+    and not played.is_stopped
+    and played.speed == plate.speed
+    and settling.is_settled(played.puzzle.level, plate, played.bursts)
+    and every i, band in plate.bands { played.counts[i] == band.count }
+}
+
 spec fn Progress.has_won(self) -> Bool { @round is some(playing) and playing.is_won() }
 
 fn trophy_for(won: Round) -> Trophy {
-  Trophy { level: won.puzzle.level, plate: won.puzzle.secret(), bursts: won.bursts.size }
+  Trophy {
+    level: won.puzzle.level,
+    plate: won.puzzle.secret(),
+    bursts: won.bursts.size,
+    has_seal: won.is_appraisal(),
+  }
 }

@@ -1,5 +1,5 @@
 import test_tabs { css, open_tab }
-import ./samples { plate_of, solved_round }
+import ./samples { appraisal_after, plate_of, solved_round }
 
 // The JSON with each of its values in turn, at any depth, replaced by one that can't be read.
 fn damaged(text: Str) -> List<Text> {
@@ -46,3 +46,34 @@ test "salvage leaves out nothing that's sound" (is_helped: Bool, trophies: List<
 }
 
 expect salvage(each("", "[]", `{"round":{`)) == Progress {}
+
+test "a saved appraisal is refused if it has a fourth burst, or a lamp that can't be dealt" {
+  saved = json.encode(Progress { round: appraisal_after([12, 14, 28]) })
+  expect salvage(saved).round == appraisal_after([12, 14, 28])
+  expect salvage(saved.replace("[12,14,28]", "[12,14,28,23]")).round is none
+  expect salvage(saved.replace("[12,14,28]", "[12,14,29]")).round is none
+  expect salvage(saved.replace("14,23,25,", "14,16,23,")).round is none
+}
+
+const save_before_appraisals = `{"round":{"puzzle":{"level":"charger","plate":{"speed":66,"bands":[`
+  + `{"motif":"tulip","count":2},{"motif":"fish","count":6},{"motif":"swallow","count":5},`
+  + `{"motif":"blossom","count":10},{"motif":"fan","count":11}],"ware":"delft"}},`
+  + `"bursts":[30,18],"counts":[2,null,null,null,null],"is_stopped":false},"is_helped":true,`
+  + `"trophies":[{"level":"saucer","plate":{"speed":17,"bands":[{"motif":"moon","count":1},`
+  + `{"motif":"fish","count":4},{"motif":"leaf","count":9}],"ware":"imari"},"bursts":4},`
+  + `{"level":"tea","plate":{"speed":30,"bands":[{"motif":"tulip","count":3},`
+  + `{"motif":"fish","count":4},{"motif":"swallow","count":7}],"ware":"delft"},"bursts":2}]}`
+
+test "a save from before appraisals loads whole, with an ordinary round" with test_tabs {
+  tab = open_tab("/")
+  tab.store(:local, "progress", save_before_appraisals, is_heard: false)
+  tab.reload()
+  expect tab.texts(css(".notches span")) == ["12", "15", "16", "18", "20", "24", "30", "36"]
+  expect tab.texts(css(".notebook td button")) == ["30", "18"]
+  expect tab.value("Count of tulips") == "2" and tab.name_of(css(".stars")) == "3 of 3 stars"
+
+  tab.click("Fire a burst")
+  expect tab.stored(:local, "progress.unread") is none
+  tab.click("Cabinet")
+  expect tab.texts(css(".totals")) == ["2 plates, 5 stars, 0 seals"]
+}

@@ -7,7 +7,7 @@ import ./open_lamp { Explanations, Lamp, OpenStage }
 import ./plate { Plate }
 import ./round { Round, stars_for }
 import ./scene
-import ./stars { Stars }
+import ./stars { Seal, Stars }
 import ./wheel { Wheel }
 import ./wording
 
@@ -61,13 +61,19 @@ view Verdict(round: Round) {
 
   <div class="spread">
     <h2 tabindex="-1" autofocus>
-      if round.is_won() {
-        "Solved in {bursts.with_noun("burst", "bursts")}"
-      } else {
+      if not round.is_right() {
         "The lamp fooled you"
+      } else if not round.is_won() {
+        "Right, but not proved"
+      } else if round.is_appraisal() {
+        "Proved"
+      } else {
+        "Solved in {bursts.with_noun("burst", "bursts")}"
       }
     </h2>
-    if round.is_won() { <Stars earned={stars_for(bursts)}/> }
+    if round.is_won() {
+      if round.is_appraisal() { <Seal/> } else { <Stars earned={stars_for(bursts)}/> }
+    }
   </div>
 }
 

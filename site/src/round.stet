@@ -1,10 +1,12 @@
 // One plate's game: the bursts that were fired, the player's answer, and the verdict.
 import json { Json }
 import ./puzzle { Puzzle }
+import ./settling
 import ./strobe { Count, Rate, Speed }
 
 pub const three_star_bursts = 3
 pub const two_star_bursts = 5
+pub const appraisal_bursts = 3
 
 pub type Round {
   pub readonly puzzle: Puzzle,
@@ -17,6 +19,8 @@ pub type Round {
 }
   claim @counts.size == @puzzle.band_count()
   claim every rate in @bursts { @puzzle.rates().has(rate) }
+  // An appraisal never has a fourth burst.
+  claim if @puzzle.kind() == :appraisal { @bursts.size <= 3 }
   // No move swaps the plate or takes a burst back, and none changes a round that's over.
   claim every method {
     @puzzle == old @puzzle and (old @bursts).is_prefix_of(@bursts)
@@ -35,14 +39,25 @@ pub fn Round.new(take puzzle: Puzzle) -> Round {
   Round { puzzle, counts }
 }
 
+pub fn Round.is_appraisal(self) -> Bool { @puzzle.kind() == :appraisal }
+
+// The rates at which a new burst can be fired.
+pub fn Round.rates_left(self) -> List<Rate> {
+  spec has_burst_left = not @is_stopped and (@puzzle.kind() == :ordinary or @bursts.size < 3)
+  claim every rate: Rate {
+    result.has(rate) == (has_burst_left and @puzzle.rates().has(rate) and not @bursts.has(rate))
+  }
+
+  if @is_stopped or (@is_appraisal() and @bursts.size >= appraisal_bursts) { return [] }
+  @puzzle.rates().filter(rate => not @bursts.has(rate))
+}
+
 // Only a new rate costs a burst, so watching one again is free.
 pub fn Round.fire(edit self, rate: Rate) {
-  spec is_new = (old @puzzle).rates().has(rate) and not old @bursts.has(rate)
-  claim @bursts == if is_new and not @is_stopped { old @bursts + [rate] } else { old @bursts }
+  claim @bursts == if old @rates_left().has(rate) { old @bursts + [rate] } else { old @bursts }
   claim identical(self, Round { ..old self, bursts: @bursts })
 
-  if @is_stopped or @bursts.has(rate) or not @puzzle.rates().has(rate) { return }
-  @bursts.push(rate)
+  if @rates_left().has(rate) { @bursts.push(rate) }
 }
 
 pub fn Round.name_count(edit self, band: Size, count: Count?) {
@@ -85,7 +100,7 @@ pub fn Round.has_right_count(self, band: Size) -> Bool {
   @counts[band] == @puzzle.secret().bands[band].count
 }
 
-pub fn Round.is_won(self) -> Bool {
+pub fn Round.is_right(self) -> Bool {
   spec bands = @puzzle.secret().bands
   spec counts_match = every band in 0..bands.size { @counts[band] == bands[band].count }
   claim result == (@is_stopped and @speed == @puzzle.secret().speed and counts_match)
@@ -97,7 +112,16 @@ pub fn Round.is_won(self) -> Bool {
   @is_stopped and @has_right_speed()
 }
 
-// What a right answer earns after this many bursts.
+// A right answer only wins an appraisal if the bursts settled the plate.
+pub fn Round.is_won(self) -> Bool {
+  spec is_settled = settling.is_settled(@puzzle.level, @puzzle.secret(), @bursts)
+  claim result == (@is_right() and (@puzzle.kind() == :ordinary or is_settled))
+
+  if not @is_right() { return false }
+  not @is_appraisal() or settling.settles(@puzzle.level, @puzzle.secret(), @bursts)
+}
+
+// What a right answer earns in an ordinary round, after this many bursts.
 pub fn stars_for(bursts: Int) -> Int {
   if bursts <= three_star_bursts { 3 } else if bursts <= two_star_bursts { 2 } else { 1 }
 }

@@ -1,4 +1,4 @@
-import ./samples { round_of }
+import ./samples { answered, appraisal_after, round_of }
 
 test "a burst is counted once, and only at a rate that the lamp has" {
   var round = round_of(:tea, 30, [3, 4, 7])
@@ -27,6 +27,18 @@ test "a right answer wins once the wheel has stopped" {
   expect not round.is_won()
   round.stop()
   expect round.is_won()
+}
+
+test "an appraisal allows three bursts, at the rates of its own lamp" {
+  expect appraisal_after([12, 13, 23, 12]).bursts == [12, 23]
+  expect appraisal_after([12, 23]).rates_left() == [14, 25, 27, 28, 33, 34]
+  expect appraisal_after([12, 14, 28, 23]).bursts == [12, 14, 28]
+}
+
+test "a lucky guess never wins an appraisal" {
+  var round = answered(appraisal_after([]), 30, [3, 4, 7])
+  round.stop()
+  expect round.is_right() and not round.is_won()
 }
 
 expect [1, 3, 4, 5, 6, 25].map(stars_for) == [3, 3, 2, 2, 1, 1]

@@ -23,6 +23,20 @@ pub fn round_of(level: Level, speed: Speed, counts: [Count]) -> Round {
 
 pub const lamp_a: List<Rate> = [12, 14, 23, 25, 27, 28, 33, 34]
 
+// An appraisal of the tea plate under that lamp.
+pub fn appraisal_after(bursts: [Rate]) -> Round {
+  dealt = Puzzle.of(:tea, plate_of(30, [3, 4, 7]), lamp: lamp_a) else panic("the lamp isn't fit")
+  var round = Round(dealt)
+  for rate in bursts { round.fire(rate) }
+  round
+}
+
+pub fn answered(take round: Round, speed: Speed, counts: [Count]) -> Round {
+  for band, count in counts { round.name_count(band, count) }
+  round.name_speed(speed)
+  round
+}
+
 pub fn open_round(take round: Round, browser: Str = "tab") -> BrowserTab {
   tab = open_blank_tab(browser: browser)
   tab.store(:local, "progress", json.encode(Progress { round }))
@@ -43,9 +57,7 @@ pub fn fire_at(tab: BrowserTab, rate: Rate) {
 pub fn solved_round(bursts: Int) -> Round {
   var round = round_of(:tea, 30, [3, 4, 7])
   for rate in 20..20 + bursts { round.fire(rate) }
-  for band, count in [3, 4, 7] { round.name_count(band, count) }
-  round.name_speed(30)
-  round
+  answered(round, 30, [3, 4, 7])
 }
 
 pub fn stop_wheel(tab: BrowserTab) {

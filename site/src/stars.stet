@@ -7,3 +7,7 @@ pub view Stars(earned: Int) {
     }
   </span>
 }
+
+pub view Seal() {
+  <span class="seal" role="img" aria-label="Gold seal"><Icon name={icons.badge_check}/></span>
+}
