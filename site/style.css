@@ -72,6 +72,7 @@ main [role=tabpanel] { margin: 0; padding: 0 }
 .brake { display: flex; flex-wrap: wrap; align-items: center; justify-content: end; gap: 0.2rem 0.9rem; padding: 0.6rem 0.9rem; border: 1px solid var(--border); border-radius: 0.75rem; background: var(--card) }
 .brake p { flex: 1 1 11rem }
 .brake strong { display: block; color: var(--foreground) }
+.brake .unseen { display: block }
 .brake small { flex-basis: 100%; font-size: 0.75rem; text-align: end }
 
 .stars { display: inline-flex; gap: 0.1em; color: #66728c; font-size: 1.15rem }

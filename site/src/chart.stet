@@ -78,7 +78,7 @@ view Standing(possible: List<Speed>, round: Round) {
       0 => <span class="danger">
         "No speed fits, so a count is wrong. Was a pale band doubled or tripled?"
       </span>
-      1 if evidence.has_unseen_band(round) => {
+      1 if not evidence.unseen_motifs(round).is_empty() => {
         "If your counts are right, only {possible[0]} fits. "
         {words_for(clues.advice_on_blur(round.puzzle.level, possible[0]))}
       }

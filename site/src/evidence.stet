@@ -1,5 +1,5 @@
 // What the page may know of a round's plate. The views get at it only through these (app.stet).
-import ./plate { Plate, Sighting }
+import ./plate { Motif, Plate, Sighting }
 import ./round { Round }
 import ./scene { Scene }
 import ./strobe { Flash, Rate }
@@ -32,18 +32,23 @@ pub fn stopped_plate(round: Round) -> Plate? {
   if round.is_stopped { round.puzzle.secret() } else { none }
 }
 
-pub fn has_unseen_band(round: Round) -> Bool {
-  claim result == any band in 0..round.counts.size {
-    every rate in round.bursts { round.puzzle.secret().sighting(band, rate).motifs == 0 }
-  }
-
-  for band in 0..round.counts.size {
-    if round.bursts.all(rate => sighting(round, band, rate)?.motion.look == :blurred) {
-      return true
+// The motifs of the bands that no burst has shown.
+pub fn unseen_motifs(round: Round) -> List<Motif> {
+  spec plate = round.puzzle.secret()
+  claim every motif: Motif {
+    result.has(motif) == any i, band in plate.bands {
+      band.motif == motif and every rate in round.bursts { plate.sighting(i, rate).motifs == 0 }
     }
   }
 
-  false
+  var unseen = List<Motif>()
+  for band, motif in round.puzzle.motifs() {
+    if round.bursts.all(rate => sighting(round, band, rate)?.motion.look == :blurred) {
+      unseen.push(motif)
+    }
+  }
+
+  unseen
 }
 
 // Until the wheel is stopped, the plate could be swapped for any other that the paid bursts don't

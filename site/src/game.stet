@@ -2,10 +2,10 @@
 import json
 import storage
 import ./frames
-import ./level { Level }
+import ./level { Level, all_rates }
 import ./playback { last_flash_of_burst }
 import ./progress { Progress }
-import ./puzzle
+import ./puzzle { Kind }
 import ./round { Round }
 import ./strobe { Count, Rate, Speed }
 
@@ -32,7 +32,7 @@ tested claim fire.running or @flash == last_flash_of_burst
 pub var braked = 0.0
 
 // The lamp may have changed since it was tuned, so this is the nearest rate that it has.
-pub live tuned_rate = nearest_rate(@current?.puzzle.level else Level.saucer, @wanted_rate)
+pub live tuned_rate = nearest_rate(@current?.puzzle.rates() else all_rates, @wanted_rate)
 
 // The picture is always of one of this round's bursts, even if another tab has dealt a new plate.
 pub live shown_rate = if @bursts.any(rate => rate == @watched_rate) {
@@ -48,8 +48,8 @@ fn salvage_if_damaged() -> Progress {
   if json.try_decode<Progress>(text) is none { progress.salvage(text) } else { Progress {} }
 }
 
-fn nearest_rate(of: Level, wanted: Rate) -> Rate {
-  of.rates().min_by(rate => (rate - wanted).abs()) else panic("every lamp has a rate")
+fn nearest_rate(rates: [Rate], wanted: Rate) -> Rate {
+  rates.min_by(rate => (rate - wanted).abs()) else panic("every lamp has a rate")
 }
 
 fn save_move(seen: Round?, move: pure fn(edit Progress)) {
@@ -62,8 +62,8 @@ fn change_round(change: pure fn(edit Round)) {
   })
 }
 
-pub fn deal(level: Level, replacing: Round?) {
-  dealt = Round(puzzle.deal(level, Random.below(1 << 32)))
+pub fn deal(level: Level, kind: Kind, replacing: Round?) {
+  dealt = Round(puzzle.deal(level, Random.below(1 << 32), kind: kind))
   save_move(replacing, it => it.round = copy dealt)
   Window.scroll_into_view("top")
 }

@@ -1,7 +1,7 @@
 // Tabs share one saved round, which may change between the player's seeing it and their move.
 import json
 import test_tabs { BrowserTab, css, open_tab }
-import ./samples { fire_at, open_round, round_of, solved_round }
+import ./samples { appraisal_after, fire_at, open_round, round_of, solved_round }
 
 with test_tabs
 
@@ -30,6 +30,15 @@ test "watching a burst again in a tab that slept costs the next plate nothing" {
   expect tab.texts(css(".brake strong")) == ["0 bursts"]
 }
 
+test "two tabs can't both fire an appraisal's last burst" {
+  tab = open_round(appraisal_after([12, 14]))
+  spent = json.encode(Progress { round: appraisal_after([12, 14, 28]) })
+  tab.store(:local, "progress", spent, is_heard: false)
+  fire_at(tab, 23)
+  expect tab.stored(:local, "progress") == spent
+  expect tab.name_of(css("canvas")).starts_with("The plate at 28 flashes")
+}
+
 fn stopped_round() -> Round {
   var round = solved_round(2)
   round.stop()
@@ -53,6 +62,7 @@ test "whatever is done in a tab that slept, it catches up and leaves the newer r
     (none, "Spin a mystery plate"),
     (solved_round(0), "New plate"),
     (solved_round(0), "Charger"),
+    (solved_round(0), "Appraisal"),
     (solved_round(0), "Speed 22"),
     (solved_round(2), "Fire a burst"),
     (solved_round(2), "Watch 20 again"),

@@ -1,9 +1,12 @@
 import test_tabs { css, open_tab, wait }
-import ./samples { fire_at, open_round, open_tea_plate, round_of }
+import ./samples {
+  answered, appraisal_after, fire_at, open_round, open_tea_plate, round_of, stop_wheel, tune_to,
+}
 
 with test_tabs
 
 const entries = css(".notebook tr:has(.seen)")
+const notches = css(".notches span")
 const spinning = "The plate, spinning too fast to see"
 
 test "a newcomer goes from the lesson to a spinning saucer" {
@@ -132,4 +135,65 @@ test "the notebook has room for every rate of the lamp" {
   var round = round_of(:tea, 30, [3, 4, 7])
   for rate in Level.tea.rates() { round.fire(rate) }
   expect open_round(round).count(entries) == Level.tea.rates().size
+}
+
+test "switching to an appraisal or back deals afresh, and asks first if a burst was fired" {
+  tab = open_tea_plate()
+  fire_at(tab, 29)
+  tab.click("Ordinary")
+  tab.click("Appraisal")
+  tab.click("Cancel")
+  expect tab.count(entries) == 1 and tab.attribute("Ordinary", "aria-pressed") == "true"
+
+  tab.click("Appraisal")
+  tab.click("Leave it")
+  expect tab.count(entries) == 0 and tab.count(notches) == 8 and tab.count(css(".stars")) == 0
+  expect tab.texts(css(".segmented [aria-pressed=true]")) == ["Tea plate", "Appraisal"]
+
+  tab.click("Ordinary")
+  expect tab.count(notches) == 25 and tab.count(css(".stars")) == 1
+}
+
+test "the plates after an appraisal are appraisals, each with a new lamp" {
+  set_time_limit(2m)
+
+  tab = open_round(answered(appraisal_after([12, 23]), 30, [3, 4, 7]))
+  stop_wheel(tab)
+  for button in [each("Spin another", "Move up to a dinner plate"), "Charger", "New plate"] {
+    lamp = tab.texts(notches)
+    tab.click(button)
+    expect tab.texts(css(".brake strong")) == ["3 bursts left"]
+    expect tab.count(notches) == 8 and tab.texts(notches) != lamp
+  }
+}
+
+test "an appraisal counts its bursts down, and names the bands that haven't shown" {
+  tab = open_round(answered(appraisal_after([]), 30, [3, 4, 7]))
+  standing = css(".brake strong, .unseen")
+  expect tab.texts(standing) == ["3 bursts left", "The tulips, fish and swallows haven't shown."]
+  fire_at(tab, 12)
+  expect tab.texts(standing) == ["2 bursts left", "Every band has shown."]
+  fire_at(tab, 23)
+  tune_to(tab, 12)
+  tab.click("Watch again")
+  expect tab.texts(standing) == ["1 burst left", "Every band has shown."]
+  stop_wheel(tab)
+  expect tab.texts(css("h2")) == ["Proved"]
+
+  other = open_round(appraisal_after([14, 23]), browser: "other")
+  expect other.texts(standing) == ["1 burst left", "The fish haven't shown."]
+}
+
+test "a reload keeps an appraisal's lamp, and doesn't give it a fourth burst" {
+  tab = open_round(appraisal_after([]))
+  for rate in [12, 14, 28] { fire_at(tab, rate) }
+  tab.reload()
+  expect tab.texts(notches) == ["12", "14", "23", "25", "27", "28", "33", "34"]
+
+  tune_to(tab, 23)
+  expect tab.is_disabled("No bursts left")
+  tune_to(tab, 12)
+  tab.click("Watch again")
+  expect tab.texts(css(".caption")) == ["Burst at 12 In slow motion"]
+  expect tab.texts(css(".brake strong")) == ["0 bursts left"] and tab.count(entries) == 3
 }

@@ -29,11 +29,14 @@ pub view Reveal(round: Round, plate: Plate) {
       <Verdict round={round}/>
       <Marks round={round} plate={plate}/>
       <div class="row">
-        <button class="primary" on.click={game.deal(round.puzzle.level, replacing: copy round)}>
+        <button
+          class="primary"
+          on.click={game.deal(round.puzzle.level, round.puzzle.kind(), replacing: copy round)}
+        >
           "Spin another"
         </button>
         if round.is_won() and round.puzzle.level.next() is some(harder) {
-          <button on.click={game.deal(harder, replacing: copy round)}>
+          <button on.click={game.deal(harder, round.puzzle.kind(), replacing: copy round)}>
             "Move up to a {harder.title.lower_ascii()}"
           </button>
         }

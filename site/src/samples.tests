@@ -47,9 +47,13 @@ pub fn open_round(take round: Round, browser: Str = "tab") -> BrowserTab {
 // Most page tests play this plate, which has 3 tulips, 4 fish and 7 swallows, at 30 turns a second.
 pub fn open_tea_plate() -> BrowserTab { open_round(round_of(:tea, 30, [3, 4, 7])) }
 
-// The whole lamp's first notch is 12 flashes a second.
+pub fn tune_to(tab: BrowserTab, rate: Rate) {
+  notch = tab.texts(css(".notches span")).find("{rate}") else panic("the dial has no such rate")
+  tab.type("Flash rate", "{notch}")
+}
+
 pub fn fire_at(tab: BrowserTab, rate: Rate) {
-  tab.type("Flash rate", "{rate - 12}")
+  tune_to(tab, rate)
   tab.click("Fire a burst")
 }
 

@@ -22,9 +22,15 @@ pub view Stage(round: Round) {
       tried={round.bursts}
       on.tune={game.tune(value)}
     >
-      <button class="primary fire" on.click={game.fire(game.tuned_rate)}>
+      is_fired = round.bursts.has(game.tuned_rate)
+      is_left = round.rates_left().has(game.tuned_rate)
+      <button
+        class="primary fire"
+        disabled={not is_fired and not is_left}
+        on.click={game.fire(game.tuned_rate)}
+      >
         <Icon name={icons.zap}/>
-        if round.bursts.has(game.tuned_rate) { "Watch again" } else { "Fire a burst" }
+        if is_fired { "Watch again" } else if is_left { "Fire a burst" } else { "No bursts left" }
       </button>
     </Dial>
   </div>

@@ -7,6 +7,14 @@ pub fn band(of: Band) -> Text {
   of.count.with_noun(of.motif.name, of.motif.plural.lower_ascii())
 }
 
+pub fn listed(items: [Text]) -> Text {
+  if items.size < 2 { return items.join("") }
+  "{items[..items.size - 1].join(", ")} and {items[items.size - 1]}"
+}
+
+// This gives "tulips, fish and swallows".
+pub fn bands(motifs: [Motif]) -> Text { listed(motifs.map(motif => motif.plural.lower_ascii())) }
+
 pub table look_name(look: Look) -> Str {
   :frozen   => "Frozen"
   :doubled  => "Doubled"
