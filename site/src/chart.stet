@@ -2,6 +2,7 @@
 import ./clues { Advice, Clue }
 import ./evidence
 import ./game
+import ./puzzle { Kind }
 import ./round { Round }
 import ./strobe { Speed }
 import ./wording
@@ -40,6 +41,8 @@ pub view Chart(round: Round) {
         </p>
       } else if round.bursts.is_empty() {
         <p>"Fire a burst and count a band. Speeds that don't fit will be crossed out."</p>
+      } else if @known.is_empty() and round.rates_left().is_empty() {
+        <p><Tip advice={:out_of_bursts} round={round}/></p>
       } else if @known.is_empty() {
         <p>"Now count a band that you can see. If they're all a blur, try another rate."</p>
       } else {
@@ -65,12 +68,17 @@ view Cell(speed: Speed, is_possible: Bool, is_named: Bool) {
   </label>
 }
 
-table words_for(advice: Advice) -> Str {
-  :divide_speed => "To see a band that's still a blur, try a rate that divides the speed."
-  :keep_trying  => "No rate of this lamp divides it, so a band that's still a blur may take a few tries."
-  :turn_dial    => "Turn the dial."
-  :count_again  => "Nor can they at any other rate, so count another band, or check your counts."
+table words_for(advice: Advice, kind: Kind) -> Str {
+  :divide_speed  | _          => "To see a band that's still a blur, try a rate that divides the speed."
+  :check_counts  | _          => "But one of your bursts would then have frozen every band, so check your counts."
+  :keep_trying   | :ordinary  => "No rate of this lamp divides it, so a band that's still a blur may take a few tries."
+  :keep_trying   | :appraisal => "No rate of this lamp divides it, so none is sure to freeze a band that's still a blur."
+  :turn_dial     | _          => "Turn the dial."
+  :count_again   | _          => "Nor can they at any other rate, so count another band, or check your counts."
+  :out_of_bursts | _          => "No bursts are left, so count what they showed and give your best answer."
 }
+
+view Tip(advice: Advice, round: Round) { {words_for(advice, round.puzzle.kind())} }
 
 view Standing(possible: List<Speed>, round: Round) {
   <p>
@@ -80,9 +88,13 @@ view Standing(possible: List<Speed>, round: Round) {
       </span>
       1 if not evidence.unseen_motifs(round).is_empty() => {
         "If your counts are right, only {possible[0]} fits. "
-        {words_for(clues.advice_on_blur(round.puzzle.level, possible[0]))}
+        <Tip advice={clues.advice_on_blur(round, possible[0])} round={round}/>
       }
       1 => "If your counts are right, only {possible[0]} fits."
+      size if round.rates_left().is_empty() => {
+        "{size} speeds fit. "
+        <Tip advice={:out_of_bursts} round={round}/>
+      }
       size
         if size
           > most_speeds_forecast => "{size} speeds fit. Count another band, or try another rate."
@@ -98,7 +110,7 @@ view Forecast(possible: List<Speed>, round: Round) {
   "{possible.size} speeds fit. "
   if groups.size == 1 {
     "At {game.tuned_rate} the bands you've counted can't tell them apart. "
-    {words_for(clues.advice_on_tie(round.puzzle.level, possible, round.counts))}
+    <Tip advice={clues.advice_on_tie(round.rates_left(), possible, round.counts)} round={round}/>
   } else {
     "A burst at {game.tuned_rate} would sort them into"
     for i, group in groups key i {

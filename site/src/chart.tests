@@ -1,5 +1,5 @@
 import test_tabs { BrowserTab, css }
-import ./samples { fire_at, open_round, open_tea_plate, round_of }
+import ./samples { appraisal_after, fire_at, open_round, open_tea_plate, round_of }
 
 with test_tabs
 
@@ -128,4 +128,39 @@ test "the arrow keys move through the speeds, and a new plate starts with none n
   expect tab.is_checked("Speed 30")
   tab.click("New plate")
   expect not tab.is_checked("Speed 30")
+}
+
+fn advice_in_appraisal(bursts: [strobe.Rate], swallows: strobe.Count?) -> Text {
+  var round = appraisal_after(bursts)
+  round.name_count(2, swallows)
+  open_round(round).texts(reasoning).join(" ")
+}
+
+test "an appraisal's forecast is for a rate of its own lamp" {
+  expect advice_in_appraisal([12, 14], 7)
+    == "3 speeds fit. A burst at 23 would sort them into 30 42, 54"
+}
+
+// The whole lamp has 15 and 30.
+test "a rate that divides the speed isn't advised if the appraisal's lamp has none" {
+  expect advice_in_appraisal([14, 23], 7)
+    == "If your counts are right, only 30 fits. "
+      + "No rate of this lamp divides it, so none is sure to freeze a band that's still a blur."
+}
+
+test "a rate that divides the speed isn't advised if it has been fired" {
+  expect advice_in_appraisal([14, 23], 5)
+    == "If your counts are right, only 42 fits. "
+      + "But one of your bursts would then have frozen every band, so check your counts."
+}
+
+test "no burst is advised or forecast once an appraisal has had its three" {
+  set_time_limit(2m)
+
+  spent = "No bursts are left, so count what they showed and give your best answer."
+  expect advice_in_appraisal([12, 14, 28], none) == spent
+  expect advice_in_appraisal([12, 14, 28], 7) == "3 speeds fit. " + spent
+  expect advice_in_appraisal([25, 33, 34], 7) == "8 speeds fit. " + spent
+  expect advice_in_appraisal([25, 33, 34], 2) == "16 speeds fit. " + spent
+  expect advice_in_appraisal([14, 23, 25], 7) == "If your counts are right, only 30 fits. " + spent
 }

@@ -142,24 +142,43 @@ fn motions_of(counts: [Count?], speed: Speed, rate: Rate) -> List<Motion?> {
   counts.map(named => named.map(count => strobe.motion(count, speed, rate)))
 }
 
-pub type Advice = divide_speed | keep_trying | turn_dial | count_again
+pub type Advice =
+  | divide_speed
+  | check_counts
+  | keep_trying
+  | turn_dial
+  | count_again
+  | out_of_bursts
 
-// How to see a band that has only been a blur, once the speed is known.
-pub fn advice_on_blur(level: Level, speed: Speed) -> Advice {
-  // The player is sent to find a rate just when the lamp has one that would freeze any band at all.
-  spec would_work = any rate in level.rates() {
+spec fn can_freeze_all(rates: [Rate], speed: Speed) -> Bool {
+  any rate in rates {
     every count: Count { strobe.look(count, speed, rate) == :frozen }
   }
+}
 
-  claim result == if would_work { Advice.divide_speed } else { Advice.keep_trying }
+// How to see a band that has only been a blur, once the speed is known.
+pub fn advice_on_blur(round: Round, speed: Speed) -> Advice {
+  // The player is sent to find a rate just when they can fire one that would freeze any band at
+  // all.
+  claim (result == :divide_speed) == can_freeze_all(round.rates_left(), speed)
+  claim (result == :out_of_bursts) == round.rates_left().is_empty()
 
-  if level.rates().any(rate => speed % rate == 0) { :divide_speed } else { :keep_trying }
+  // If they've already fired such a rate, the blur shows that this isn't the speed.
+  claim if result is not :divide_speed | :out_of_bursts {
+    result
+      == if can_freeze_all(round.bursts, speed) { Advice.check_counts } else { Advice.keep_trying }
+  }
+
+  rates = round.rates_left()
+  if rates.is_empty() { return :out_of_bursts }
+  if rates.any(rate => speed % rate == 0) { return :divide_speed }
+  if round.bursts.any(rate => speed % rate == 0) { :check_counts } else { :keep_trying }
 }
 
 // What to do when the tuned rate wouldn't tell these speeds apart.
-pub fn advice_on_tie(level: Level, speeds: [Speed], counts: [Count?]) -> Advice {
-  // The player is sent to the dial just when it has a rate that would tell two of them apart.
-  spec would_work = any rate in level.rates() {
+pub fn advice_on_tie(rates_left: [Rate], speeds: [Speed], counts: [Count?]) -> Advice {
+  // The player is sent to the dial just when it has a rate left that would tell two of them apart.
+  spec would_work = any rate in rates_left {
     any one in speeds {
       any other in speeds { not look_alike(one, other, counts, rate) }
     }
@@ -167,7 +186,7 @@ pub fn advice_on_tie(level: Level, speeds: [Speed], counts: [Count?]) -> Advice 
 
   claim result == if would_work { Advice.turn_dial } else { Advice.count_again }
 
-  can_sort = level.rates().any(rate => lookalikes(speeds, counts, rate).size > 1)
+  can_sort = rates_left.any(rate => lookalikes(speeds, counts, rate).size > 1)
   if can_sort { :turn_dial } else { :count_again }
 }
 
