@@ -1,6 +1,7 @@
 // The end of a round: the wheel runs down, and the answer is checked against the plate.
 import icons { Icon }
 import ./badges { MotifBadge }
+import ./debrief { Debrief }
 import ./game
 import ./notebook { Notebook }
 import ./open_lamp { Explanations, Lamp, OpenStage }
@@ -28,6 +29,7 @@ pub view Reveal(round: Round, plate: Plate) {
     <div class="desk">
       <Verdict round={round}/>
       <Marks round={round} plate={plate}/>
+      <Debrief round={round} plate={plate}/>
       <div class="row">
         <button
           class="primary"

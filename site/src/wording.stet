@@ -2,6 +2,8 @@
 import ./plate { Band, Motif, Sighting }
 import ./strobe { Count, Look, Motion, Rate, Speed }
 
+const most_rivals_named = 10
+
 // This gives "7 swallows", or "1 moon".
 pub fn band(of: Band) -> Text {
   of.count.with_noun(of.motif.name, of.motif.plural.lower_ascii())
@@ -14,6 +16,16 @@ pub fn listed(items: [Text]) -> Text {
 
 // This gives "tulips, fish and swallows".
 pub fn bands(motifs: [Motif]) -> Text { listed(motifs.map(motif => motif.plural.lower_ascii())) }
+
+pub fn rivals(speeds: [Speed]) -> Text {
+  var names = speeds[..min(speeds.size, most_rivals_named)].map(speed => "{speed}")
+  if speeds.size > most_rivals_named { names.push("{speeds.size - most_rivals_named} more") }
+  match speeds.size {
+    0 => "No rival speed is left."
+    1 => "One rival speed fits them just as well: {listed(names)}."
+    size => "{size} rival speeds fit them just as well: {listed(names)}."
+  }
+}
 
 pub table look_name(look: Look) -> Str {
   :frozen   => "Frozen"
@@ -83,3 +95,5 @@ pub fn burst(rate: Rate, motifs: [Motif], sighting: fn(Size) -> Sighting?) -> Te
 expect advance(1, 24, 24) == "1 repeat"
 expect advance(1, 20, 24) == "5/6 of a repeat"
 expect advance(7, 34, 24) == "9 + 11/12 repeats"
+expect rivals([1, 2, 3, 4, 5, 6, 7, 8, 9, 10]).ends_with("8, 9 and 10.")
+expect rivals([1, 2, 3, 4, 5, 6, 7, 8, 9, 10, 11]).ends_with("9, 10 and 1 more.")
