@@ -97,6 +97,10 @@ h2:focus-visible { outline: none }
   .stage { position: static }
   .caption { position: static; display: flex; gap: 0.5rem }
   .desk h2 { font-size: 1.6rem }
+
+  /* The verdict takes the focus, so below the two plates it would scroll them out of view. */
+  .comparing .desk { display: contents }
+  .comparing .verdict { order: -1 }
 }
 
 /* The desk is narrow on a phone, and again where it only just fits beside the wheel. */

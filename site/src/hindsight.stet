@@ -1,6 +1,29 @@
 // What the debrief works out once the wheel has stopped, and the plate is no longer a secret.
 import ./plate { Plate }
-import ./strobe { Count, Rate }
+import ./round { Round }
+import ./settling
+import ./strobe { Count, Rate, Speed }
+
+// A speed to play beside the true one, and a rate that tells them apart.
+pub data Comparison { speed: Speed, rate: Rate }
+
+pub fn comparison(round: Round, plate: Plate) -> Comparison? {
+  speed = try speed_to_compare(round, plate)
+  Comparison { speed, rate: try telling_rate(round, plate, speed) }
+}
+
+fn speed_to_compare(round: Round, plate: Plate) -> Speed? {
+  if round.speed is some(named) and named != plate.speed { return named }
+  settling.rivals(round.puzzle.level, plate, round.bursts).min()
+}
+
+fn telling_rate(round: Round, plate: Plate, other: Speed) -> Rate? {
+  if round.bursts.first_where(rate => settling.tells_apart(plate, other, rate)) is some(fired) {
+    return fired
+  }
+
+  round.puzzle.rates().filter(rate => settling.tells_apart(plate, other, rate)).min()
+}
 
 // The first burst that doubled or tripled a band to the count that the player named.
 pub fn misleading_burst(plate: Plate, bursts: [Rate], band: Size, named: Count) -> Rate? {

@@ -23,14 +23,8 @@ fn describe(shown: Plate, rate: Rate) -> Text {
   wording.burst(rate, shown.motifs(), band => shown.sighting(band, rate))
 }
 
-pub view OpenStage(shown: Plate, edit lamp: Lamp) {
+pub view OpenStage(shown: Plate, rates: List<Rate> = level.all_rates, edit lamp: Lamp) {
   var flash: Flash = 0
-
-  live picture = match @lamp.mode {
-    :resting => (scene.at_rest(shown), "The plate at rest")
-    :spinning => (scene.spinning(shown, F64(@flash)), "The plate, spinning too fast to see")
-    :strobed => (scene.flashed(shown, @lamp.rate, @flash), describe(shown, @lamp.rate))
-  }
 
   task spin {
     run while @lamp.mode != :resting
@@ -39,17 +33,31 @@ pub view OpenStage(shown: Plate, edit lamp: Lamp) {
   }
 
   <div class="stage" id="stage">
-    <Wheel scene={@picture.0} label={@picture.1}/>
-    <Dial rates={level.all_rates} rate={@lamp.rate} on.tune={@lamp = lit_at(value)}>
-      <div class="segmented" role="group" aria-label="The wheel">
-        for choice in Mode.all {
-          <button aria-pressed={choice == @lamp.mode} on.click={@lamp.mode = choice}>
-            {choice.label}
-          </button>
-        }
-      </div>
-    </Dial>
+    <OpenWheel shown={shown} lamp={@lamp} flash={@flash}/>
+    <OpenDial rates={rates} lamp={edit @lamp}/>
   </div>
+}
+
+pub view OpenWheel(shown: Plate, lamp: Lamp, flash: Flash) {
+  live picture = match lamp.mode {
+    :resting => (scene.at_rest(shown), "The plate at rest")
+    :spinning => (scene.spinning(shown, F64(flash)), "The plate, spinning too fast to see")
+    :strobed => (scene.flashed(shown, lamp.rate, flash), describe(shown, lamp.rate))
+  }
+
+  <Wheel scene={@picture.0} label={@picture.1}/>
+}
+
+pub view OpenDial(rates: List<Rate>, edit lamp: Lamp) {
+  <Dial rates={rates} rate={@lamp.rate} on.tune={@lamp = lit_at(value)}>
+    <div class="segmented" role="group" aria-label="The wheel">
+      for choice in Mode.all {
+        <button aria-pressed={choice == @lamp.mode} on.click={@lamp.mode = choice}>
+          {choice.label}
+        </button>
+      }
+    </div>
+  </Dial>
 }
 
 pub view Explanations(shown: Plate, lamp: Lamp) {

@@ -26,7 +26,7 @@ pub view Play() {
   match evidence.stopped_plate(round) {
     none => <Investigation round={round}/>
     some(plate) if game.stop_wheel.running => <Braking plate={plate}/>
-    some(plate) => <Reveal round={round} plate={plate}/>
+    some(plate) => <Reveal key={round} round={round} plate={plate}/>
   }
 }
 

@@ -2,9 +2,13 @@
 import icons { Icon }
 import ./badges { MotifBadge }
 import ./debrief { Debrief }
+import ./frames
 import ./game
+import ./hindsight
+import ./level { all_rates }
 import ./notebook { Notebook }
 import ./open_lamp { Explanations, Lamp, OpenStage }
+import ./paired_stage { PairedStage }
 import ./plate { Plate }
 import ./round { Round, stars_for }
 import ./scene
@@ -21,11 +25,32 @@ pub view Braking(plate: Plate) {
   </div>
 }
 
-pub view Reveal(round: Round, plate: Plate) {
-  var lamp = Lamp {}
+fn opening_lamp(round: Round, plate: Plate) -> Lamp {
+  match hindsight.comparison(round, plate) {
+    some(compared) if frames.prefers_stillness() => Lamp { rate: compared.rate }
+    some(compared) => open_lamp.lit_at(compared.rate)
+    none if round.is_appraisal() => Lamp { rate: round.puzzle.rates()[0] }
+    none => Lamp {}
+  }
+}
 
-  <div class="bench">
-    <OpenStage shown={plate} lamp={edit @lamp}/>
+pub view Reveal(round: Round, plate: Plate) {
+  var lamp = opening_lamp(round, plate)
+  live comparison = hindsight.comparison(round, plate)
+  live rates = if round.is_appraisal() { round.puzzle.rates() } else { all_rates }
+
+  <div class="bench" class.comparing={@comparison is not none}>
+    if @comparison is some(compared) {
+      <PairedStage
+        plate={plate}
+        other={compared.speed}
+        other_title={if round.speed == compared.speed { "Your answer" } else { "Rival" }}
+        rates={@rates}
+        lamp={edit @lamp}
+      />
+    } else {
+      <OpenStage shown={plate} rates={@rates} lamp={edit @lamp}/>
+    }
     <div class="desk">
       <Verdict round={round}/>
       <Marks round={round} plate={plate}/>
@@ -44,6 +69,7 @@ pub view Reveal(round: Round, plate: Plate) {
         }
       </div>
       if @lamp.mode == :strobed {
+        if @comparison is not none { <h3>"At the true speed"</h3> }
         <Explanations shown={plate} lamp={@lamp}/>
       } else {
         <p class="hint">
@@ -64,7 +90,7 @@ pub view Reveal(round: Round, plate: Plate) {
 view Verdict(round: Round) {
   bursts = round.bursts.size
 
-  <div class="spread">
+  <div class="spread verdict">
     <h2 tabindex="-1" autofocus>
       if not round.is_right() {
         "The lamp fooled you"

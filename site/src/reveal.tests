@@ -17,7 +17,9 @@ test "a plate is solved from its first burst to the next level" {
   stop_wheel(tab)
   expect tab.texts(css("h2")) == ["Solved in 1 burst"]
   expect tab.name_of(css(".stars")) == "3 of 3 stars"
-  expect tab.name_of(css("canvas")) == "The plate at rest"
+  expect tab.texts(css("figcaption")) == ["True speed: 30", "Rival: 45"]
+  tab.click("At rest")
+  expect tab.name_of(css("figure:first-child canvas")) == "The plate at rest"
   tab.click("Move up to a dinner plate")
   expect tab.attribute("Dinner plate", "aria-pressed") == "true"
   expect tab.count(css("select")) == 4

@@ -40,6 +40,25 @@ pub fn past_tense(motion: Motion) -> Text {
   if motion.pace is none { motion.look.name } else { "crawled {motion.look.name}{at_pace(motion)}" }
 }
 
+table present_tense(look: Look) -> Str {
+  :frozen   => "freeze"
+  :doubled  => "double"
+  :tripled  => "triple"
+  :forward  => "crawl forward"
+  :backward => "crawl backward"
+  :blurred  => "blur"
+}
+
+// This gives "At speed 54 the tulips crawl forward at pace 1 and the swallows blur."
+pub fn motions(of: [Band], speed: Speed, rate: Rate) -> Text {
+  clauses = of.map(each => {
+    motion = strobe.motion(each.count, speed, rate)
+    "the {each.motif.plural.lower_ascii()} {present_tense(motion.look)}{at_pace(motion)}"
+  })
+
+  "At speed {speed} {listed(clauses)}."
+}
+
 // How the repeats that a band advances between flashes give it this look.
 pub table cause(look: Look) -> Str {
   :frozen   => "a whole number"
