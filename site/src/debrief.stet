@@ -33,4 +33,7 @@ view Unsettled(round: Round, plate: Plate) {
     {wording.rivals(settling.rivals(round.puzzle.level, plate, round.bursts))}
     if not unseen.is_empty() { " The {wording.bands(unseen)} never showed." }
   </p>
+  if round.is_appraisal() and hindsight.better_way(round, plate) is some(way) {
+    <p>"A better way: fire at " <strong>"{wording.bursts(way.kept, way.added)}."</strong></p>
+  }
 }

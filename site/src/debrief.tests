@@ -42,13 +42,22 @@ test "the ten slowest rivals are named, and the rest are counted" {
 }
 
 test "an appraisal with a rival left is explained" {
-  expect open_stopped(appraisal_after([12, 14, 28]), 30).texts(findings)
-    == [unsettled + "One rival speed fits them just as well: 54."]
+  expect open_stopped(appraisal_after([12, 14, 28]), 30).texts(findings) == [
+    unsettled + "One rival speed fits them just as well: 54.",
+    "A better way: fire at 12, 14, then 23.",
+  ]
 }
 
 test "an appraisal with a band that never showed is explained" {
-  expect open_stopped(appraisal_after([14, 23, 25]), 30).texts(findings)
-    == [unsettled + "No rival speed is left. The fish never showed."]
+  expect open_stopped(appraisal_after([14, 23, 25]), 30).texts(findings) == [
+    unsettled + "No rival speed is left. The fish never showed.",
+    "A better way: fire at 14, 23, then 12.",
+  ]
+}
+
+test "a wrong guess with no burst at all is shown a better way too" {
+  expect open_stopped(appraisal_after([]), 44).texts(findings)[1]
+    == "A better way: fire at 12 and 23."
 }
 
 test "a miscount on a settled plate is traced to the burst that doubled the band" {

@@ -1,6 +1,6 @@
 // What the debrief works out once the wheel has stopped, and the plate is no longer a secret.
 import ./plate { Plate }
-import ./round { Round }
+import ./round { Round, appraisal_bursts }
 import ./settling
 import ./strobe { Count, Rate, Speed }
 
@@ -37,4 +37,33 @@ pub fn misleading_burst(plate: Plate, bursts: [Rate], band: Size, named: Count) 
 
   if named == plate.bands[band].count { return none }
   bursts.first_where(rate => plate.sighting(band, rate).motifs == named)
+}
+
+// The player's first few bursts, and the rates that would then have settled the plate.
+pub data BetterWay { kept: List<Rate>, added: List<Rate> }
+
+pub fn better_way(round: Round, plate: Plate) -> BetterWay? {
+  for size in reverse 0..=round.bursts.size {
+    kept = round.bursts[..size]
+    if shortest_finish(round, plate, kept) is some(added) { return BetterWay { kept, added } }
+  }
+
+  none
+}
+
+// The fewest rates that settle the plate after this opening, and the lowest on a tie.
+fn shortest_finish(round: Round, plate: Plate, opening: [Rate]) -> List<Rate>? {
+  for size in 0..=appraisal_bursts - opening.size {
+    finishes = sequences(round.puzzle.rates(), size)
+      .filter(added => { settling.settles(round.puzzle.level, plate, opening + added) })
+    if finishes.min() is some(lowest) { return lowest }
+  }
+
+  none
+}
+
+// Every way to fire this many bursts.
+fn sequences(rates: [Rate], size: Size) -> List<List<Rate>> {
+  if size == 0 { return [[]] }
+  sequences(rates, size - 1).flat_map(start => rates.map(rate => start + [rate]))
 }

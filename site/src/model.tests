@@ -28,3 +28,27 @@ pub fn settles(level: Level, plate: Plate, bursts: [Rate]) -> Bool {
 
   true
 }
+
+// Ranks every way to keep some bursts and add a set of rates, and gives the best.
+pub fn better_way(
+  level: Level,
+  plate: Plate,
+  lamp: [Rate],
+  bursts: [Rate],
+) -> (List<Rate>, List<Rate>)? {
+  var ways = List<(List<Rate>, List<Rate>)>()
+  for kept in 0..=bursts.size {
+    for choice in 0..(1 << lamp.size) {
+      var added = List<Rate>()
+      for i, rate in lamp {
+        if (choice >> i) % 2 == 1 { added.push(rate) }
+      }
+
+      if kept + added.size <= 3 and settles(level, plate, bursts[..kept] + added) {
+        ways.push((bursts[..kept], added))
+      }
+    }
+  }
+
+  ways.min_by(way => (-Int(way.0.size), way.1.size, way.1))
+}

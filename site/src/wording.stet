@@ -27,6 +27,12 @@ pub fn rivals(speeds: [Speed]) -> Text {
   }
 }
 
+// This gives "12, 14, then 23".
+pub fn bursts(first: [Rate], next: [Rate]) -> Text {
+  ending = listed(next.map(rate => "{rate}"))
+  if first.is_empty() { ending } else { "{first.map(rate => "{rate}").join(", ")}, then {ending}" }
+}
+
 pub table look_name(look: Look) -> Str {
   :frozen   => "Frozen"
   :doubled  => "Doubled"
