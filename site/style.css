@@ -48,6 +48,7 @@ main [role=tabpanel] { margin: 0; padding: 0 }
 .step { display: grid; grid-template-columns: minmax(0, 1fr); gap: 0.5rem }
 .spread { display: flex; flex-wrap: wrap; align-items: center; justify-content: space-between; gap: 0.3rem 0.75rem }
 .hint { color: var(--muted-foreground); font-size: 0.85rem }
+.briefing { flex: 1 1 16rem }
 
 .invitation { display: flex; flex-wrap: wrap; align-items: center; gap: 0.75rem 1.25rem; padding: 1rem; border: 1px solid #e9c46a55; border-radius: 1rem; background: #e9c46a0f }
 .invitation p { flex: 1 1 14rem }

@@ -13,7 +13,8 @@ test "no screen has to be scrolled sideways, at the narrowest width of each layo
   set_time_limit(4m)
 
   // Each of these five bands crawls backward at some rate, which is the longest word.
-  var round = round_of(:charger, 41, [2, 3, 5, 6, 8])
+  ordinary = round_of(:charger, 41, [2, 3, 5, 6, 8])
+  var round = each(ordinary, Round(puzzle.deal(:charger, 1, kind: :appraisal)))
   for rate in round.puzzle.rates() { round.fire(rate) }
   for band, count in [2, 3, 5, 6, 8] { round.name_count(band, count) }
   round.name_speed(41)

@@ -9,8 +9,8 @@ import ./level { Level }
 import ./notebook { Notebook }
 import ./puzzle { Kind }
 import ./reveal { Braking, Reveal }
-import ./round { Round, appraisal_bursts, stars_for, three_star_bursts, two_star_bursts }
-import ./stage { Stage }
+import ./round { Round, stars_for, three_star_bursts, two_star_bursts }
+import ./stage { BurstsLeft, Stage }
 import ./stars { Stars }
 import ./wording
 
@@ -35,7 +35,6 @@ view Investigation(round: Round) {
     <Stage round={round}/>
     <div class="desk">
       <Levels round={round}/>
-      <p class="hint">{briefing(round.puzzle.kind(), round.puzzle.level)}</p>
       <Counts round={round}/>
       <Chart round={round}/>
       <Brake round={round}/>
@@ -72,6 +71,9 @@ view Levels(round: Round) {
         </button>
       }
     </div>
+    <button class="ghost small" on.click={change_plate(round.puzzle.level, round.puzzle.kind())}>
+      <Icon name={icons.shuffle}/>"New plate"
+    </button>
     <div class="segmented" role="group" aria-label="Kind of round">
       for kind in Kind.all {
         is_current = kind == round.puzzle.kind()
@@ -83,9 +85,7 @@ view Levels(round: Round) {
         </button>
       }
     </div>
-    <button class="ghost small" on.click={change_plate(round.puzzle.level, round.puzzle.kind())}>
-      <Icon name={icons.shuffle}/>"New plate"
-    </button>
+    <p class="hint briefing">{briefing(round.puzzle.kind(), round.puzzle.level)}</p>
   </div>
 }
 
@@ -126,7 +126,7 @@ view ProofNeeded(round: Round) {
   unseen = evidence.unseen_motifs(round)
 
   <p class="hint" aria-live="polite">
-    <strong>"{(appraisal_bursts - round.bursts.size).with_noun("burst", "bursts")} left"</strong>
+    <strong><BurstsLeft round={round}/></strong>
     "For proof, your bursts must show every band and rule out every other speed. "
     <span class="unseen" class.warning={not unseen.is_empty()}>
       if unseen.is_empty() {

@@ -177,6 +177,7 @@ test "an appraisal counts its bursts down, and names the bands that haven't show
   tune_to(tab, 12)
   tab.click("Watch again")
   expect tab.texts(standing) == ["1 burst left", "Every band has shown."]
+  expect tab.texts(css(".dial .hint")) == ["1 burst left"]
   stop_wheel(tab)
   expect tab.texts(css("h2")) == ["Proved"]
 

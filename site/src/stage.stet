@@ -3,7 +3,7 @@ import icons { Icon }
 import ./dial { Dial }
 import ./evidence
 import ./game
-import ./round { Round }
+import ./round { Round, appraisal_bursts }
 import ./frames
 import ./strobe { Flash, Rate }
 import ./wheel { Wheel }
@@ -22,6 +22,7 @@ pub view Stage(round: Round) {
       tried={round.bursts}
       on.tune={game.tune(value)}
     >
+      if round.is_appraisal() { <span class="hint"><BurstsLeft round={round}/></span> }
       is_fired = round.bursts.has(game.tuned_rate)
       is_left = round.rates_left().has(game.tuned_rate)
       <button
@@ -34,6 +35,10 @@ pub view Stage(round: Round) {
       </button>
     </Dial>
   </div>
+}
+
+pub view BurstsLeft(round: Round) {
+  "{(appraisal_bursts - round.bursts.size).with_noun("burst", "bursts")} left"
 }
 
 view Spinning(round: Round) {
