@@ -1,5 +1,9 @@
 import test_tabs { BrowserTab, css, wait }
-import ./samples { colors_on_plate, fire_at, middle_of_band, open_round, round_of, solved_round }
+import ./puzzle { Puzzle }
+import ./samples {
+  appraisal_after, colors_on_plate, fire_at, lamp_a, middle_of_band, open_round, plate_of, round_of,
+  solved_round,
+}
 import ./strobe { Motion }
 
 test "a rate that hasn't been paid for shows nothing, even once the answer is right" {
@@ -24,11 +28,11 @@ fn glance_at(tab: BrowserTab) -> Text {
   seen
 }
 
-// Plays with bursts at 16 and 24, and gives what shows after each step.
-fn investigate(tab: BrowserTab) -> List<Text> {
+// Plays with these bursts, and gives what shows after each step.
+fn investigate(tab: BrowserTab, bursts: [Rate]) -> List<Text> {
   tab.set_frame_rate(15)
   var glances: List<Text> = [glance_at(tab)]
-  for rate in [16, 24] {
+  for rate in bursts {
     fire_at(tab, rate)
     glances.push(glance_at(tab))
     wait(4s)
@@ -40,7 +44,9 @@ fn investigate(tab: BrowserTab) -> List<Text> {
     glances.push(glance_at(tab))
   }
 
-  for button in ["Speed 22", "Watch 16 again", "Faster flashes"] {
+  tab.click(css(`[aria-label^="Speed 22"]`))
+  glances.push(glance_at(tab))
+  for button in ["Watch {bursts[0]} again", "Faster flashes"] {
     tab.click(button)
     glances.push(glance_at(tab))
   }
@@ -58,11 +64,22 @@ test "two plates give the same page until a burst tells them apart" with test_ta
   set_time_limit(2m)
 
   one = open_round(round_of(:tea, 22, [3, 4, 7]))
-  glances = investigate(one)
+  glances = investigate(one, [16, 24])
   other = open_round(round_of(:tea, 38, [3, 4, 9]), browser: "other")
-  for step, glance in investigate(other) { expect glance == glances[step] }
+  for step, glance in investigate(other, [16, 24]) { expect glance == glances[step] }
 
   fire_at(one, 17)
   fire_at(other, 17)
   expect glance_at(one) != glance_at(other)
+}
+
+// These bursts show only the swallows. They leave the first plate no rival, and the second one.
+test "an appraisal doesn't let on whether a rival is left" with test_tabs {
+  set_time_limit(3m)
+
+  bursts: List<Rate> = [14, 28, 33]
+  twin = Puzzle.of(:tea, plate_of(58, [3, 5, 7]), lamp: lamp_a) else panic("the lamp isn't fit")
+  glances = investigate(open_round(appraisal_after([])), bursts)
+  other = open_round(Round(twin), browser: "other")
+  for step, glance in investigate(other, bursts) { expect glance == glances[step] }
 }
