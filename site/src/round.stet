@@ -60,6 +60,18 @@ pub fn Round.fire(edit self, rate: Rate) {
   if @rates_left().has(rate) { @bursts.push(rate) }
 }
 
+// No first burst dooms an appraisal.
+pub proof fn two_more_can_settle(round: Round, first: Rate) {
+  require round.puzzle.kind() == :appraisal and round.bursts == [first] and not round.is_stopped
+
+  claim any second in round.rates_left() {
+    any third in round.rates_left() {
+      second != third
+        and settling.is_settled(round.puzzle.level, round.puzzle.secret(), [first, second, third])
+    }
+  }
+}
+
 pub fn Round.name_count(edit self, band: Size, count: Count?) {
   require band < @counts.size
   claim if old @is_stopped { identical(self, old self) } else { @counts[band] == count }

@@ -65,6 +65,12 @@ pub fn motion(count: Count, speed: Speed, rate: Rate) -> Motion {
   }
 
   ahead = slip(count, speed, rate)
+
+  // These are the multiples on either side.
+  spec below = count * speed / rate
+  prove (count * speed - below * rate).abs() == ahead
+  prove (count * speed - (below + 1) * rate).abs() == rate - ahead
+
   match look(count, speed, rate) {
     :forward => Motion { look: :forward, pace: ahead }
     :backward => Motion { look: :backward, pace: rate - ahead }
