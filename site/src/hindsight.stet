@@ -12,12 +12,37 @@ pub fn comparison(round: Round, plate: Plate) -> Comparison? {
   Comparison { speed, rate: try telling_rate(round, plate, speed) }
 }
 
+// No wrong speed on the level goes unexplained.
+pub proof fn wrong_speed_is_compared(round: Round, named: Speed) {
+  spec plate = round.puzzle.secret()
+
+  require round.speed == named and named != plate.speed
+  require round.puzzle.level.slowest <= named <= round.puzzle.level.fastest
+
+  claim comparison(round, plate) is some(compared)
+    and compared.speed == named
+    and round.puzzle.rates().has(compared.rate)
+    and any band in plate.bands {
+      strobe.motion(band.count, named, compared.rate)
+        != strobe.motion(band.count, plate.speed, compared.rate)
+    }
+
+  // The plate was dealt only because its lamp tells it from each of the level's speeds.
+  prove round.puzzle.level.speeds().has(named)
+  prove any rate in round.puzzle.rates() { settling.tells_apart(plate, named, rate) }
+}
+
 fn speed_to_compare(round: Round, plate: Plate) -> Speed? {
   if round.speed is some(named) and named != plate.speed { return named }
   settling.rivals(round.puzzle.level, plate, round.bursts).min()
 }
 
 fn telling_rate(round: Round, plate: Plate, other: Speed) -> Rate? {
+  claim match result {
+    some(rate) => round.puzzle.rates().has(rate) and settling.tells_apart(plate, other, rate)
+    none => every rate in round.puzzle.rates() { not settling.tells_apart(plate, other, rate) }
+  }
+
   if round.bursts.first_where(rate => settling.tells_apart(plate, other, rate)) is some(fired) {
     return fired
   }
@@ -43,6 +68,14 @@ pub fn misleading_burst(plate: Plate, bursts: [Rate], band: Size, named: Count) 
 pub data BetterWay { kept: List<Rate>, added: List<Rate> }
 
 pub fn better_way(round: Round, plate: Plate) -> BetterWay? {
+  // It would have worked.
+  claim if result is some(way) {
+    way.kept.is_prefix_of(round.bursts)
+      and way.kept.size + way.added.size <= 3
+      and settling.is_settled(round.puzzle.level, plate, way.kept + way.added)
+      and every rate in way.added { round.puzzle.rates().has(rate) }
+  }
+
   for size in reverse 0..=round.bursts.size {
     kept = round.bursts[..size]
     if shortest_finish(round, plate, kept) is some(added) { return BetterWay { kept, added } }
@@ -64,6 +97,10 @@ fn shortest_finish(round: Round, plate: Plate, opening: [Rate]) -> List<Rate>? {
 
 // Every way to fire this many bursts.
 fn sequences(rates: [Rate], size: Size) -> List<List<Rate>> {
+  claim every bursts in result {
+    bursts.size == size and every rate in bursts { rates.has(rate) }
+  }
+
   if size == 0 { return [[]] }
   sequences(rates, size - 1).flat_map(start => rates.map(rate => start + [rate]))
 }
