@@ -36,9 +36,6 @@ proof fn any_can_go_first(level: Level, plate: Plate, lamp: [Rate], set: [Rate])
   prove settling.is_settled(level, plate, [set[0], set[1], set[2]])
   prove settling.is_settled(level, plate, [set[1], set[0], set[2]])
   prove settling.is_settled(level, plate, [set[2], set[0], set[1]])
-  prove can_finish(level, plate, lamp, set[0])
-  prove can_finish(level, plate, lamp, set[1])
-  prove can_finish(level, plate, lamp, set[2])
 }
 
 pub fn is_fit_lamp(level: Level, plate: Plate, lamp: [Rate]) -> Bool {

@@ -169,6 +169,11 @@ pub fn advice_on_blur(round: Round, speed: Speed) -> Advice {
       == if can_freeze_all(round.bursts, speed) { Advice.check_counts } else { Advice.keep_trying }
   }
 
+  // A lone mark is the hardest band to freeze.
+  prove every rate: Rate {
+    (strobe.look(1, speed, rate) == :frozen) == (speed % rate == 0)
+  }
+
   rates = round.rates_left()
   if rates.is_empty() { return :out_of_bursts }
   if rates.any(rate => speed % rate == 0) { return :divide_speed }
@@ -209,6 +214,7 @@ pub proof fn forecast_comes_true(
 
   claim possible_speeds(level, gather(after)).has(speed) == group.has(speed)
 
+  // The chart is the speeds that fit the bursts, both before this one and after it.
   fitting_speeds_survive(before, speed)
   fitting_speeds_survive(after, speed)
   prove fits_bursts(after, speed)

@@ -169,7 +169,6 @@ pub proof fn alike_plates_are_drawn_alike(one: Plate, other: Plate, rate: Rate, 
       flashed_ring(other.bands[i], other.speed, rate, flash),
     )
   } by {
-    prove band.motif == one.motifs()[i] and band.motif == other.bands[i].motif
     if one.sighting(i, rate).motion.look != :blurred {
       prove band == other.bands[i]
       strobe.phases_follow_look(band.count, one.speed, other.speed, rate, flash)
