@@ -66,6 +66,8 @@ main [role=tabpanel] { margin: 0; padding: 0 }
 .notebook { --background: transparent }
 .notebook :is(th, td) { padding: 0.25rem 0.4rem; vertical-align: middle }
 .notebook :is(th, td):first-child { width: 5rem; text-align: center }
+.notebook .seen { display: inline-grid; grid-template-columns: auto auto }
+.notebook .pace { grid-column: 2 }
 
 .motif { flex: none; width: var(--motif-size, 2.4rem); aspect-ratio: 1 }
 .gauge { display: grid; place-items: center; border-radius: 50%; background: var(--secondary); font-size: 1.3rem }
@@ -108,7 +110,7 @@ h2:focus-visible { outline: none }
 @media (width < 36rem), (56rem <= width < 75rem) {
   .notebook :is(th, td) { padding-inline: 0.1rem; font-size: min(0.72rem, 3.1vw); text-align: center }
   .notebook :is(th, td):first-child { width: 3.6rem }
-  .notebook .seen { flex-direction: column; gap: 0.1rem; font-size: min(0.68rem, 3vw) }
+  .notebook .seen { display: inline-flex; flex-direction: column; gap: 0.1rem; font-size: min(0.68rem, 3vw) }
 }
 
 @media (width < 24rem) {

@@ -3,6 +3,7 @@ ul { display: flex; flex-wrap: wrap; gap: 0.4rem; margin: 0; padding: 0; list-st
 .band-card {
   --motif-size: 1.7rem;
   display: grid;
+  grid-template-rows: auto auto 1fr;
   flex: 1 1 6.7rem;
   justify-items: center;
   gap: 0.35rem;
