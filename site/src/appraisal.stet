@@ -40,7 +40,7 @@ proof fn any_can_go_first(level: Level, plate: Plate, lamp: [Rate], set: [Rate])
 
 pub fn is_fit_lamp(level: Level, plate: Plate, lamp: [Rate]) -> Bool {
   claim if result {
-    every first in lamp { can_finish(level, plate, lamp, first) }
+    is_lamp(lamp) and every first in lamp { can_finish(level, plate, lamp, first) }
   }
 
   if not is_lamp(lamp) { return false }
