@@ -1,5 +1,6 @@
 // What the debrief works out once the wheel has stopped, and the plate is no longer a secret.
 import ./plate { Plate }
+import ./puzzle
 import ./round { Round, appraisal_bursts }
 import ./settling
 import ./strobe { Count, Rate, Speed }
@@ -27,9 +28,7 @@ pub proof fn wrong_speed_is_compared(round: Round, named: Speed) {
         != strobe.motion(band.count, plate.speed, compared.rate)
     }
 
-  // The plate was dealt only because its lamp tells it from each of the level's speeds.
-  prove round.puzzle.level.speeds().has(named)
-  prove any rate in round.puzzle.rates() { settling.tells_apart(plate, named, rate) }
+  puzzle.some_rate_tells_apart(round.puzzle, named)
 }
 
 fn speed_to_compare(round: Round, plate: Plate) -> Speed? {

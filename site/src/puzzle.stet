@@ -4,6 +4,7 @@ import random
 import ./appraisal
 import ./level { Level, all_rates }
 import ./plate { Band, Motif, Plate, Ware }
+import ./settling
 import ./strobe { Count, Rate, Speed }
 
 pub table Kind | title: Str {
@@ -86,6 +87,14 @@ fn can_tell_from(rates: [Rate], plate: Plate, other: Speed) -> Bool {
 
 fn can_count(rates: [Rate], count: Count, speed: Speed) -> Bool {
   rates.any(rate => strobe.look(count, speed, rate) != :blurred)
+}
+
+// The lamp tells the plate's speed from each other one on its level.
+pub proof fn some_rate_tells_apart(puzzle: Puzzle, other: Speed) {
+  require puzzle.level.slowest <= other <= puzzle.level.fastest and other != puzzle.plate.speed
+  claim any rate in puzzle.rates() { settling.tells_apart(puzzle.plate, other, rate) }
+
+  prove can_tell_from(puzzle.rates(), puzzle.plate, other)
 }
 
 // Nobody can fit all the evidence and still be wrong. A plate that looks like the puzzle's at every
