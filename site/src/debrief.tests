@@ -1,7 +1,7 @@
 import json
 import test_tabs { BrowserTab, css, wait }
 import ./progress { Progress }
-import ./samples { answered, appraisal_after, open_round, round_of, stop_wheel, tune_to }
+import ./samples { answered, appraisal_after, open_round, round_of, stop_wheel, stopped, tune_to }
 import ./strobe { Count, Rate, Speed }
 
 with test_tabs
@@ -15,11 +15,6 @@ const unsettled = "Your bursts didn't settle the plate. "
 fn ordinary_after(bursts: [Rate]) -> Round {
   var round = round_of(:tea, 30, [3, 4, 7])
   for rate in bursts { round.fire(rate) }
-  round
-}
-
-fn stopped(take round: Round) -> Round {
-  round.stop()
   round
 }
 

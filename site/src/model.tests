@@ -1,7 +1,7 @@
-// A slow, plain version of the rules for settling. It shares no code with the page's.
+// A slow, plain version of the rules for settling and respins. It shares no code with the page's.
 import ./level { Level }
 import ./plate { Plate }
-import ./strobe { Rate }
+import ./strobe { Rate, Speed }
 
 fn seen(count: Int, speed: Int, rate: Int) -> Text {
   var multiple = 0
@@ -51,4 +51,46 @@ pub fn better_way(
   }
 
   ways.min_by(way => (-Int(way.0.size), way.1.size, way.1))
+}
+
+fn look(count: Int, speed: Int, rate: Int) -> Text {
+  motion = seen(count, speed, rate)
+  if not motion.starts_with("crawling") { return motion }
+  if motion.contains("-") { "backward" } else { "forward" }
+}
+
+fn is_fair(level: Level, plate: Plate, lamp: [Rate]) -> Bool {
+  for other in level.slowest..=level.fastest {
+    is_alike = lamp.all(rate => plate.bands.all(band => {
+      look(band.count, other, rate) == look(band.count, plate.speed, rate)
+    }))
+
+    if is_alike and other != plate.speed { return false }
+  }
+
+  plate.bands.all(band => lamp.any(rate => look(band.count, plate.speed, rate) != "blurred"))
+}
+
+fn suits_appraisal(level: Level, plate: Plate, lamp: [Rate]) -> Bool {
+  var sets = List<List<Rate>>()
+  for a in lamp {
+    for b in lamp {
+      for c in lamp {
+        if a < b < c and settles(level, plate, [a, b, c]) { sets.push([a, b, c]) }
+      }
+    }
+  }
+
+  sets.size <= 28 and lamp.all(rate => sets.any(set => set.has(rate)))
+}
+
+pub fn respin_speeds(level: Level, plate: Plate, lamp: [Rate], is_appraisal: Bool) -> List<Speed> {
+  var speeds = List<Speed>()
+  for speed in level.slowest..=level.fastest {
+    respun = Plate { ..plate, speed }
+    if speed == plate.speed or not is_fair(level, respun, lamp) { continue }
+    if not is_appraisal or suits_appraisal(level, respun, lamp) { speeds.push(speed) }
+  }
+
+  speeds
 }

@@ -133,6 +133,13 @@ pub fn Round.is_won(self) -> Bool {
   not @is_appraisal() or settling.settles(@puzzle.level, @puzzle.secret(), @bursts)
 }
 
+// The rounds that a respin draws from. They give the plate away, so there are none until the stop.
+pub fn Round.respins(self) -> List<Round> {
+  if not @is_stopped { return [] }
+  counts: List<Count?> = @puzzle.secret().bands.map(band => some(band.count))
+  @puzzle.at_other_speeds().map(puzzle => Round { puzzle, counts })
+}
+
 // What a right answer earns in an ordinary round, after this many bursts.
 pub fn stars_for(bursts: Int) -> Int {
   if bursts <= three_star_bursts { 3 } else if bursts <= two_star_bursts { 2 } else { 1 }

@@ -37,6 +37,17 @@ pub fn answered(take round: Round, speed: Speed, counts: [Count]) -> Round {
   round
 }
 
+pub fn stopped(take round: Round) -> Round {
+  round.stop()
+  round
+}
+
+// A rare appraisal, whose lamp suits its saucer at no other speed.
+pub fn one_speed_appraisal() -> Round {
+  lamp: List<Rate> = [12, 16, 18, 23, 25, 29, 32, 35]
+  Round(Puzzle.of(:saucer, plate_of(19, [1, 4, 8]), lamp: lamp) else panic("the lamp isn't fit"))
+}
+
 pub fn open_round(take round: Round, browser: Str = "tab") -> BrowserTab {
   tab = open_blank_tab(browser: browser)
   tab.store(:local, "progress", json.encode(Progress { round }))
