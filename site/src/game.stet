@@ -68,6 +68,12 @@ pub fn deal(level: Level, kind: Kind, replacing: Round?) {
   Window.scroll_into_view("top")
 }
 
+pub fn respin(seen: Round?) {
+  seed = Random.below(1 << 32)
+  save_move(seen, it => it.respin(seed))
+  Window.scroll_into_view("top")
+}
+
 pub fn tune(rate: Rate) { @wanted_rate = rate }
 
 // The burst is written down before it's shown, so leaving halfway doesn't make it free.

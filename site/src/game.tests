@@ -69,6 +69,7 @@ test "whatever is done in a tab that slept, it catches up and leaves the newer r
     (round_of(:tea, 30, [3, 4, 7]), "Count of fish"),
     (solved_round(2), "Stop the wheel"),
     (stopped_round(), "Spin another"),
+    (stopped_round(), "Respin this plate"),
     (stopped_round(), "Move up to a dinner plate"),
   ]
 

@@ -1,5 +1,6 @@
 // All that's kept between visits.
 import json { Json, RawJson }
+import random
 import ./level { Level }
 import ./plate { Plate }
 import ./round { Round, stars_for }
@@ -83,6 +84,12 @@ pub fn Progress.stop_wheel(edit self) {
     playing.stop()
     if playing.is_won() { @trophies.push(trophy_for(playing)) }
   }
+}
+
+pub fn Progress.respin(edit self, seed: Int) {
+  seen = @round else return
+  var rng = random.new(seed)
+  if rng.choice(seen.respins()) is some(respun) { @round = respun }
 }
 
 pub fn Progress.seal_count(self) -> Int { @trophies.count(trophy => trophy.has_seal) }

@@ -1,5 +1,5 @@
 import test_tabs { css, open_tab }
-import ./samples { appraisal_after, plate_of, solved_round }
+import ./samples { appraisal_after, plate_of, solved_round, stopped }
 
 // The JSON with each of its values in turn, at any depth, replaced by one that can't be read.
 fn damaged(text: Str) -> List<Text> {
@@ -76,4 +76,18 @@ test "a save from before appraisals loads whole, with an ordinary round" with te
   expect tab.stored(:local, "progress.unread") is none
   tab.click("Cabinet")
   expect tab.texts(css(".totals")) == ["2 plates, 5 stars, 0 seals"]
+}
+
+test "each other speed is about as likely as the rest in a respin" {
+  ended = Progress { round: stopped(solved_round(2)) }
+  var tally = Map<Int, Int>()
+  for seed in 0..39 * 100 {
+    var after = copy ended
+    after.respin(seed)
+    respun = after.round else panic("there's always a round")
+    tally.get_or_insert(respun.puzzle.secret().speed, 0) += 1
+  }
+
+  expect tally.size == 39 and not tally.has(30)
+  expect tally.all((speed, times) => 20 <= speed <= 59 and 65 <= times <= 135)
 }

@@ -61,7 +61,7 @@ pub fn Puzzle.at_other_speeds(self) -> List<Puzzle> {
   var others = List<Puzzle>()
   for speed in @level.slowest..=@level.fastest {
     if speed == @secret().speed { continue }
-    if Puzzle.of(@level, Plate { ..@secret(), speed }, lamp: @lamp) is some(other) {
+    if Puzzle.of(@level, Plate { ..@secret(), speed }, lamp: copy @lamp) is some(other) {
       others.push(other)
     }
   }

@@ -38,6 +38,7 @@ pub view Reveal(round: Round, plate: Plate) {
   var lamp = opening_lamp(round, plate)
   live comparison = hindsight.comparison(round, plate)
   live rates = if round.is_appraisal() { round.puzzle.rates() } else { all_rates }
+  live can_respin = not round.respins().is_empty()
 
   <div class="bench" class.comparing={@comparison is not none}>
     if @comparison is some(compared) {
@@ -62,12 +63,18 @@ pub view Reveal(round: Round, plate: Plate) {
         >
           "Spin another"
         </button>
+        <button disabled={not @can_respin} on.click={game.respin(copy round)}>
+          "Respin this plate"
+        </button>
         if round.is_won() and round.puzzle.level.next() is some(harder) {
           <button on.click={game.deal(harder, round.puzzle.kind(), replacing: copy round)}>
             "Move up to a {harder.title.lower_ascii()}"
           </button>
         }
       </div>
+      if not @can_respin {
+        <p class="hint">"This plate can't be respun, since its lamp suits it at no other speed."</p>
+      }
       if @lamp.mode == :strobed {
         if @comparison is not none { <h3>"At the true speed"</h3> }
         <Explanations shown={plate} lamp={@lamp}/>
