@@ -7,6 +7,8 @@ with test_tabs
 
 const entries = css(".notebook tr:has(.seen)")
 const notches = css(".notches span")
+const landmarks = css(".desk h3, .desk > .spread > button")
+const steps: List<Text> = ["Count each band", "Name the speed in turns a second", "Notebook"]
 const spinning = "The plate, spinning too fast to see"
 
 test "a newcomer goes from the lesson to a spinning saucer" {
@@ -120,6 +122,41 @@ test "the levels fit a small phone" {
   tab = open_tea_plate()
   tab.resize(320, 640)
   expect not tab.overflows_horizontally(css("html"))
+}
+
+test "on a phone the counts come straight after the dial, and the switches still work" {
+  set_time_limit(2m)
+
+  tab = open_tea_plate()
+  tab.resize(390, 800)
+  dial = tab.bounding_box(css(".dial"))
+  gap = tab.bounding_box(css("h3", text: "Count each band")).y - (dial.y + dial.height)
+  expect 0.0 <= gap <= 24.0
+  expect tab.texts(landmarks) == steps + ["New plate"]
+
+  tab.click("Charger")
+  tab.click("Appraisal")
+  expect tab.texts(css(".segmented [aria-pressed=true]")) == ["Charger", "Appraisal"]
+  lamp = tab.texts(notches)
+  tab.click("Fire a burst")
+  tab.click("New plate")
+  tab.click("Leave it")
+  expect tab.texts(notches) != lamp
+  wait(1s)
+  expect tab.bounding_box(css("canvas")).y >= 0.0  // The new plate is back in view.
+}
+
+test "the switches head the desk beside the wheel, and can move while their question is up" {
+  tab = open_tea_plate()
+  tab.resize(896, 400)
+  expect tab.texts(landmarks) == ["New plate"] + steps
+  fire_at(tab, 20)
+  tab.click("Saucer")
+
+  tab.resize(895, 400)
+  tab.click("Leave it")
+  expect tab.attribute("Saucer", "aria-pressed") == "true"
+  expect tab.texts(landmarks) == steps + ["New plate"]
 }
 
 test "a charger's notebook shows its last band on a tablet" {
