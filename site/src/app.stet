@@ -25,7 +25,7 @@ claim never uses Puzzle.secret except [
   evidence.stopped_plate,
   Round.is_right,
   Round.is_won,
-  Round.respins,
+  Round.respun_at,
   Progress.stop_wheel,
 ]
 
@@ -33,7 +33,7 @@ claim never uses Puzzle.secret except [
 // Puzzle to compare.
 claim never uses Round.fire except [game.fire]
 claim never uses Round.stop except [game.stop_wheel]
-claim never uses Puzzle.of except [game.deal, Round.respins]
+claim never uses Puzzle.of except [game.deal, Round.respun_at]
 
 // Apart from the chart's switch, all that's saved goes through `Progress.make_move`.
 claim never uses Storage.set except [game.save_move, game.set_helped]

@@ -55,18 +55,10 @@ pub fn Puzzle.band_count(self) -> Size { @plate.bands.size }
 // This has to be the only way to its speed and its counts, since app.stet limits who may call it.
 pub fn Puzzle.secret(self) -> read Plate { @plate }
 
-// The same plate and lamp at each other speed at which they could have been dealt, slowest first.
-// This goes through `secret` and `of`, so that app.stet's limits on those cover it too.
-pub fn Puzzle.at_other_speeds(self) -> List<Puzzle> {
-  var others = List<Puzzle>()
-  for speed in @level.slowest..=@level.fastest {
-    if speed == @secret().speed { continue }
-    if Puzzle.of(@level, Plate { ..@secret(), speed }, lamp: copy @lamp) is some(other) {
-      others.push(other)
-    }
-  }
-
-  others
+// The same plate and lamp at this speed, if they could have been dealt so. It goes through `secret`
+// and `of`, so that app.stet's limits on those cover it too.
+pub fn Puzzle.at_speed(self, speed: Speed) -> Puzzle? {
+  Puzzle.of(@level, Plate { ..@secret(), speed }, lamp: @lamp)
 }
 
 fn has_varied_bands(plate: Plate) -> Bool {

@@ -42,8 +42,7 @@ fn totals(tab: BrowserTab) -> List<Text> {
 
 // The tea plate at 30 was stopped, and its respin drew this speed.
 fn open_respun_at(speed: Speed) -> BrowserTab {
-  respun = stopped(solved_round(1)).respins().first_where(it => it.puzzle.secret().speed == speed)
-  open_round(respun else panic("no respin has that speed"))
+  open_round(stopped(solved_round(1)).respun_at(speed) else panic("no respin has that speed"))
 }
 
 test "a lost plate is respun with its true counts, and nothing else written down" {
@@ -165,7 +164,7 @@ test "a respun appraisal has its lamp and three bursts, and its bands still have
 
 test "a respun appraisal that's proved earns a seal" {
   ended = stopped(answered(appraisal_after([]), 31, [3, 4, 7]))
-  tab = open_round(ended.respins()[0])
+  tab = open_round(ended.respun_at(25) else panic("the lamp suits 25"))
   for rate in [25, 12] { fire_at(tab, rate) }
   tab.click("Speed 25")
   stop_wheel(tab)

@@ -38,7 +38,7 @@ pub view Reveal(round: Round, plate: Plate) {
   var lamp = opening_lamp(round, plate)
   live comparison = hindsight.comparison(round, plate)
   live rates = if round.is_appraisal() { round.puzzle.rates() } else { all_rates }
-  live can_respin = not round.respins().is_empty()
+  live can_respin = round.can_respin()
 
   <div class="bench" class.comparing={@comparison is not none}>
     if @comparison is some(compared) {

@@ -133,11 +133,21 @@ pub fn Round.is_won(self) -> Bool {
   not @is_appraisal() or settling.settles(@puzzle.level, @puzzle.secret(), @bursts)
 }
 
-// The rounds that a respin draws from. They give the plate away, so there are none until the stop.
+// The same plate's next round, at a new speed. That gives the plate away, so it waits for the stop.
+pub fn Round.respun_at(self, speed: Speed) -> Round? {
+  plate = @puzzle.secret()
+  if not @is_stopped or speed == plate.speed { return none }
+  Round { puzzle: try @puzzle.at_speed(speed), counts: plate.bands.map(band => some(band.count)) }
+}
+
+// The rounds that a respin draws from.
 pub fn Round.respins(self) -> List<Round> {
-  if not @is_stopped { return [] }
-  counts: List<Count?> = @puzzle.secret().bands.map(band => some(band.count))
-  @puzzle.at_other_speeds().map(puzzle => Round { puzzle, counts })
+  @puzzle.level.speeds().filter_map(speed => @respun_at(speed))
+}
+
+// Judging an appraisal's lamp at every speed would hold up the debrief, so this stops at the first.
+pub fn Round.can_respin(self) -> Bool {
+  @puzzle.level.speeds().any(speed => @respun_at(speed) is not none)
 }
 
 // What a right answer earns in an ordinary round, after this many bursts.
