@@ -2,7 +2,7 @@
 import ./plate { Motif, Plate, Sighting }
 import ./round { Round }
 import ./scene { Scene }
-import ./strobe { Flash, Rate }
+import ./strobe { Flash, Rate, Speed }
 
 // How a band looked in the burst at this rate, if one has been paid for.
 pub fn sighting(round: Round, band: Size, rate: Rate) -> Sighting? {
@@ -63,6 +63,7 @@ pub proof fn only_paid_bursts_show(one: Round, other: Round, band: Size, rate: R
   claim identical(picture(one, none, flash), picture(other, none, flash))
   claim stopped_plate(one) == stopped_plate(other)
   claim one.is_right() == other.is_right() and one.is_won() == other.is_won()
+  claim every speed: Speed { one.respun_at(speed) == other.respun_at(speed) }
 
   if one.bursts.has(rate) {
     scene.alike_plates_are_drawn_alike(one.puzzle.secret(), other.puzzle.secret(), rate, flash)

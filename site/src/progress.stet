@@ -87,6 +87,16 @@ pub fn Progress.stop_wheel(edit self) {
 }
 
 pub fn Progress.respin(edit self, seed: Int) {
+  // The cabinet is never touched.
+  claim identical(self, Progress { ..old self, round: @round })
+
+  // The plate is respun if it can be, and otherwise the round stays as it was.
+  claim if old @round is some(was) and was.can_respin() {
+    @round is some(now) and now.is_respin_of(was)
+  } else {
+    identical(self, old self)
+  }
+
   seen = @round else return
   var rng = random.new(seed)
   if rng.choice(seen.respins()) is some(respun) { @round = respun }

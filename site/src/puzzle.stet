@@ -58,6 +58,9 @@ pub fn Puzzle.secret(self) -> read Plate { @plate }
 // The same plate and lamp at this speed, if they could have been dealt so. It goes through `secret`
 // and `of`, so that app.stet's limits on those cover it too.
 pub fn Puzzle.at_speed(self, speed: Speed) -> Puzzle? {
+  // Only the rules for dealing can refuse a speed.
+  claim (result is not none) == suits_lamp(@level, Plate { ..@plate, speed }, @lamp)
+
   Puzzle.of(@level, Plate { ..@secret(), speed }, lamp: @lamp)
 }
 

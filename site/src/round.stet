@@ -133,8 +133,31 @@ pub fn Round.is_won(self) -> Bool {
   not @is_appraisal() or settling.settles(@puzzle.level, @puzzle.secret(), @bursts)
 }
 
+// The pattern and the lamp are those just seen, the speed isn't, and only the counts are filled in.
+pub spec fn Round.is_respin_of(self, was: Round) -> Bool {
+  plate = @puzzle.secret()
+  seen = was.puzzle.secret()
+  was.is_stopped
+    and plate.bands == seen.bands
+    and plate.ware == seen.ware
+    and plate.speed != seen.speed
+    and @puzzle.level == was.puzzle.level
+    and @puzzle.kind() == was.puzzle.kind()
+    and @puzzle.rates() == was.puzzle.rates()
+    and @bursts.is_empty()
+    and @speed is none
+    and not @is_stopped
+    and every i, band in seen.bands { @counts[i] == band.count }
+}
+
 // The same plate's next round, at a new speed. That gives the plate away, so it waits for the stop.
 pub fn Round.respun_at(self, speed: Speed) -> Round? {
+  claim (result is not none)
+    == (@is_stopped and speed != @puzzle.secret().speed and @puzzle.at_speed(speed) is not none)
+  claim if result is some(respun) {
+    respun.is_respin_of(self) and respun.puzzle.secret().speed == speed
+  }
+
   plate = @puzzle.secret()
   if not @is_stopped or speed == plate.speed { return none }
   Round { puzzle: try @puzzle.at_speed(speed), counts: plate.bands.map(band => some(band.count)) }
@@ -142,11 +165,18 @@ pub fn Round.respun_at(self, speed: Speed) -> Round? {
 
 // The rounds that a respin draws from.
 pub fn Round.respins(self) -> List<Round> {
+  claim every respun in result { respun.is_respin_of(self) }
+  claim every speed: Speed {
+    result.any(respun => respun.puzzle.secret().speed == speed) == (@respun_at(speed) is not none)
+  }
+
   @puzzle.level.speeds().filter_map(speed => @respun_at(speed))
 }
 
 // Judging an appraisal's lamp at every speed would hold up the debrief, so this stops at the first.
 pub fn Round.can_respin(self) -> Bool {
+  claim result == not @respins().is_empty()
+
   @puzzle.level.speeds().any(speed => @respun_at(speed) is not none)
 }
 
