@@ -49,6 +49,7 @@ main [role=tabpanel] { margin: 0; padding: 0 }
 .spread { display: flex; flex-wrap: wrap; align-items: center; justify-content: space-between; gap: 0.3rem 0.75rem }
 .hint { color: var(--muted-foreground); font-size: 0.85rem }
 .briefing { flex: 1 1 16rem }
+.below-wheel { display: none }
 
 .invitation { display: flex; flex-wrap: wrap; align-items: center; gap: 0.75rem 1.25rem; padding: 1rem; border: 1px solid #e9c46a55; border-radius: 1rem; background: #e9c46a0f }
 .invitation p { flex: 1 1 14rem }
@@ -100,6 +101,8 @@ h2:focus-visible { outline: none }
   .stage { position: static }
   .caption { position: static; display: flex; gap: 0.5rem }
   .desk h2 { font-size: 1.6rem }
+  .beside-wheel { display: none }
+  .below-wheel { display: block }
 
   /* The verdict takes the focus, so below the two plates it would scroll them out of view. */
   .comparing .desk { display: contents }

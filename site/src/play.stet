@@ -1,6 +1,5 @@
 // The game's screen.
 import icons { Icon }
-import viewport
 import widgets/dialog
 import ./chart { Chart }
 import ./counts { Counts }
@@ -31,28 +30,18 @@ pub view Play() {
   }
 }
 
-// This is the width at which style.css puts the desk below the dial.
-fn is_one_column() -> Bool { Window.matches_media("(width < 56rem)") }
-
+// style.css shows one set of switches. Moving a single set by `order` would leave it between the
+// dial and the counts for a keyboard or a screen reader.
 view Investigation(round: Round) {
-  // The switches move in the markup, so that a keyboard or a screen reader meets them in order too.
-  var has_switches_last = is_one_column()
-
-  task follow_width {
-    restart on viewport.width
-
-    @has_switches_last = is_one_column()
-  }
-
   <div class="bench">
     <Stage round={round}/>
     <div class="desk">
-      if not @has_switches_last { <Levels round={round}/> }
+      <div class="beside-wheel"><Levels round={round}/></div>
       <Counts round={round}/>
       <Chart round={round}/>
       <Brake round={round}/>
       <Notebook round={round} showing={game.shown_rate} on.watch={game.fire(value)}/>
-      if @has_switches_last { <Levels round={round}/> }
+      <div class="below-wheel"><Levels round={round}/></div>
     </div>
   </div>
 }

@@ -7,7 +7,7 @@ with test_tabs
 
 const entries = css(".notebook tr:has(.seen)")
 const notches = css(".notches span")
-const landmarks = css(".desk h3, .desk > .spread > button")
+const landmarks = css(".desk h3, .desk .spread > button")
 const steps: List<Text> = ["Count each band", "Name the speed in turns a second", "Notebook"]
 const spinning = "The plate, spinning too fast to see"
 
