@@ -47,6 +47,13 @@ table Screen | title: Str {
 // Someone who has played before goes straight back to their plate.
 var screen = if game.current is none { Screen.lesson } else { Screen.play }
 
+// After a killed browser, that plate may only come back a moment after the page has opened.
+task resume_play {
+  if game.current is not none { return }
+  await game.wait_for_recovery()
+  if game.current is not none and @screen == :lesson { @screen = :play }
+}
+
 view Page() {
   <div class="studio dark">
     <header class="masthead" id="top">

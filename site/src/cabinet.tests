@@ -20,16 +20,20 @@ test "a solved plate is kept once, even if the page is reloaded while the wheel 
 test "a plate that's solved in one of two tabs joins the older ones, once" {
   older = Trophy { level: :saucer, plate: plate_of(17, [1, 4, 9]), bursts: 6 }
   tab = open_tab("/")
-  tab.store(:local, "progress", json.encode(Progress { round: solved_round(2), trophies: [older] }))
+  tab.store(:unsent, "progress", json.encode(Progress {
+    round: solved_round(2),
+    trophies: [older],
+  }))
+
   tab.click("Play")
-  before = tab.stored(:local, "progress")
+  before = tab.stored(:unsent, "progress")
   tab.click("Stop the wheel")
-  after = tab.stored(:local, "progress")
+  after = tab.stored(:unsent, "progress")
 
   // This tab was asleep, and hasn't heard that the wheel was stopped.
-  tab.store(:local, "progress", before)
+  tab.store(:unsent, "progress", before)
   tab.reload()
-  tab.store(:local, "progress", after, is_heard: false)
+  tab.store(:unsent, "progress", after, is_heard: false)
   tab.click("Stop the wheel")
   tab.click("Cabinet")
   expect tab.texts(css(".shelves li"))
@@ -54,7 +58,7 @@ test "the oldest of thirteen plates is on a second page" {
   })
 
   tab = open_tab("/")
-  tab.store(:local, "progress", json.encode(Progress { trophies }))
+  tab.store(:unsent, "progress", json.encode(Progress { trophies }))
   tab.click("Cabinet")
   expect tab.texts(css(".totals")) == ["13 plates, 21 stars, 0 seals"]
   expect tab.count(css(".shelves li")) == 12
@@ -65,8 +69,8 @@ test "the oldest of thirteen plates is on a second page" {
 test "the cabinet outlives a saved round that can't be read" {
   tab = open_round(solved_round(2))
   stop_wheel(tab)
-  damaged = (tab.stored(:local, "progress") else "").replace("[20,21]", "[20,37]")
-  tab.store(:local, "progress", damaged)
+  damaged = (tab.stored(:unsent, "progress") else "").replace("[20,21]", "[20,37]")
+  tab.store(:unsent, "progress", damaged)
 
   // Either way, a new plate is saved over the damage.
   if each(true, false) {
@@ -80,7 +84,7 @@ test "the cabinet outlives a saved round that can't be read" {
   expect tab.is_visible("Fire a burst")
   tab.click("Cabinet")
   expect tab.texts(css(".totals")) == ["1 plate, 3 stars, 0 seals"]
-  expect tab.stored(:local, "progress.unread") == damaged
+  expect tab.stored(:unsent, "progress.unread") == damaged
 }
 
 test "a cabinet that's erased from the browser doesn't come back" {
@@ -88,7 +92,7 @@ test "a cabinet that's erased from the browser doesn't come back" {
   stop_wheel(tab)
   tab.reload()
   tab.click("Cabinet")
-  tab.store(:local, "progress", none)
+  tab.store(:unsent, "progress", none)
   expect tab.texts(css(".totals")) == ["0 plates, 0 stars, 0 seals"]
 }
 
@@ -97,11 +101,11 @@ test "a cabinet that shrinks under its last page shows the last that's left" {
 
   trophy = Trophy { level: :tea, plate: plate_of(30, [3, 4, 7]), bursts: 1 }
   tab = open_tab("/")
-  tab.store(:local, "progress", json.encode(Progress { trophies: List.filled(25, trophy) }))
+  tab.store(:unsent, "progress", json.encode(Progress { trophies: List.filled(25, trophy) }))
   tab.click("Cabinet")
   tab.click(css("nav button", text: "3"))
   for (kept, shown) in [(24, 12), (13, 1), (12, 12), (0, 0), (1, 1)] {
-    tab.store(:local, "progress", json.encode(Progress { trophies: List.filled(kept, trophy) }))
+    tab.store(:unsent, "progress", json.encode(Progress { trophies: List.filled(kept, trophy) }))
     expect tab.count(css(".shelves li")) == shown
   }
 }

@@ -146,7 +146,7 @@ test "the two plates start at rest for someone who prefers less motion" {
 test "the debrief starts over for a round that another tab has finished" {
   tab = open_stopped(ordinary_after([24, 18]), 42)
   next = stopped(answered(appraisal_after([12, 14, 28]), 30, [3, 4, 7]))
-  tab.store(:local, "progress", json.encode(Progress { round: next }))
+  tab.store(:unsent, "progress", json.encode(Progress { round: next }))
   expect tab.texts(css(".readout strong")) == ["23"]
 }
 

@@ -1,5 +1,4 @@
 // The game's state: the saved round, and what the lamp is doing in this tab.
-import json
 import storage
 import ./frames
 import ./level { Level, all_rates }
@@ -12,11 +11,15 @@ import ./strobe { Count, Rate, Speed }
 const braking_ms = 2400.0
 const storage_key = "progress"
 
-// This stands in for a save that can't be read. It isn't the slot's `from_text`, or an open tab
-// would deal over a round as soon as a newer version of the page had saved one that it can't read.
-var salvaged = salvage_if_damaged()
+// This stands in while the slot has no save that it can read. It isn't the slot's `from_text`, or
+// an open tab would deal over a round as soon as a newer version of the page had saved one.
+var stand_in_text = saved_text()
+live stand_in = @stand_in_text.map(progress.open) else Progress {}
 
-live saved = storage.slot(storage_key, @salvaged)
+// Only this area outlasts a killed browser.
+live saved = storage.slot(storage_key, @stand_in, area: :unsent)
+live other_tabs = storage.watch(storage_key, on.outside_change: catch_up())
+
 pub live current = @saved.value.round
 pub live is_helped = @saved.value.is_helped
 pub live trophies = @saved.value.trophies
@@ -43,18 +46,32 @@ pub live shown_rate = if @bursts.any(rate => rate == @watched_rate) {
 
 live bursts: List<Rate> = @current?.bursts else []
 
-fn salvage_if_damaged() -> Progress {
-  text = Storage.get(:local, storage_key) else return Progress {}
-  if json.try_decode<Progress>(text) is none { progress.salvage(text) } else { Progress {} }
+// Earlier versions of the page saved in :local. Their save moves over with the player's first move.
+fn saved_text() -> Text? {
+  Storage.get(:unsent, storage_key) else Storage.get(:local, storage_key)
+}
+
+fn catch_up() {
+  @saved.read_again()
+  if @saved.found is none { @stand_in_text = saved_text() }
+}
+
+// Waits until whatever a killed browser took has been put back, which files have to wait for too.
+pub fn wait_for_recovery() {
+  _ = await Storage.get_file(storage_key)
+  catch_up()
 }
 
 fn nearest_rate(rates: [Rate], wanted: Rate) -> Rate {
   rates.min_by(rate => (rate - wanted).abs()) else panic("every lamp has a rate")
 }
 
-fn save_move(seen: Round?, move: pure fn(edit Progress)) {
-  @saved.change(it => it.make_move(seen, move))
+fn save(change: pure fn(edit Progress)) {
+  catch_up()
+  @saved.change(change)
 }
+
+fn save_move(seen: Round?, move: pure fn(edit Progress)) { save(it => it.make_move(seen, move)) }
 
 fn change_round(change: pure fn(edit Round)) {
   save_move(@current, it => {
@@ -95,7 +112,7 @@ pub fn name_count(band: Size, count: Count?) {
 
 pub fn name_speed(speed: Speed) { change_round(it => it.name_speed(speed)) }
 
-pub fn set_helped(wanted: Bool) { @saved.change(it => it.is_helped = wanted) }
+pub fn set_helped(wanted: Bool) { save(it => it.is_helped = wanted) }
 
 // The answer is made final first, since the plate can be read before it has quite stopped.
 pub action stop_wheel() {

@@ -1,7 +1,8 @@
 // Tabs share one saved round, which may change between the player's seeing it and their move.
 import json
-import test_tabs { BrowserTab, css, open_tab }
-import ./samples { appraisal_after, fire_at, open_round, round_of, solved_round }
+import test_tabs { BrowserTab, css, open_blank_tab, open_tab, wait }
+import ./samples { appraisal_after, fire_at, open_round, round_of, solved_round, tea_trophy }
+import ./progress { Trophy }
 
 with test_tabs
 
@@ -25,7 +26,7 @@ test "agreeing to leave one plate doesn't throw away the next" {
 test "watching a burst again in a tab that slept costs the next plate nothing" {
   tab = open_round(solved_round(2))
   next = Progress { round: round_of(:tea, 31, [2, 4, 7]) }
-  tab.store(:local, "progress", json.encode(next), is_heard: false)
+  tab.store(:unsent, "progress", json.encode(next), is_heard: false)
   tab.click("Watch 20 again")
   expect tab.texts(css(".brake strong")) == ["0 bursts"]
 }
@@ -33,9 +34,9 @@ test "watching a burst again in a tab that slept costs the next plate nothing" {
 test "two tabs can't both fire an appraisal's last burst" {
   tab = open_round(appraisal_after([12, 14]))
   spent = json.encode(Progress { round: appraisal_after([12, 14, 28]) })
-  tab.store(:local, "progress", spent, is_heard: false)
+  tab.store(:unsent, "progress", spent, is_heard: false)
   fire_at(tab, 23)
-  expect tab.stored(:local, "progress") == spent
+  expect tab.stored(:unsent, "progress") == spent
   expect tab.name_of(css("canvas")).starts_with("The plate at 28 flashes")
 }
 
@@ -74,19 +75,68 @@ test "whatever is done in a tab that slept, it catches up and leaves the newer r
   ]
 
   tab = open_tab("/")
-  tab.store(:local, "progress", newer)
+  tab.store(:unsent, "progress", newer)
   tab.reload()
   caught_up = written_down(tab)
   for (seen, control) in controls {
-    tab.store(:local, "progress", json.encode(Progress { round: seen }), is_heard: false)
+    tab.store(:unsent, "progress", json.encode(Progress { round: seen }), is_heard: false)
     tab.reload()
-    tab.store(:local, "progress", newer, is_heard: false)
+    tab.store(:unsent, "progress", newer, is_heard: false)
     use_control(tab, control)
-    expect tab.stored(:local, "progress") == newer
+    expect tab.stored(:unsent, "progress") == newer
     expect written_down(tab) == caught_up
   }
 }
 
 fn written_down(tab: BrowserTab) -> List<Text> {
   tab.texts(entries) + tab.texts(css(".chart label:has(:checked)")) + [tab.value("Count of fish")]
+}
+
+// The earlier page kept its save in :local.
+fn open_earlier_save(earlier: Progress) -> BrowserTab {
+  tab = open_blank_tab()
+  tab.store(:local, "progress", json.encode(earlier))
+  tab.visit("/")
+  tab
+}
+
+test "the earlier page's save opens whole, and play goes on from it" {
+  sealed = Trophy { ..tea_trophy(23), has_seal: true }
+  earlier = Progress { round: appraisal_after([12]), trophies: [tea_trophy(22), sealed] }
+  tab = open_earlier_save(earlier)
+  expect tab.texts(css(".notches span")) == ["12", "14", "23", "25", "27", "28", "33", "34"]
+  expect tab.texts(css(".notebook td button")) == ["12"]
+  tab.click("Cabinet")
+  expect tab.texts(css(".totals")) == ["2 plates, 3 stars, 1 seal"]
+
+  tab.click("Play")
+  fire_at(tab, 23)
+  for (motifs, count) in [("tulips", 3), ("fish", 4), ("swallows", 7)] {
+    tab.type("Count of {motifs}", "{count}")
+  }
+
+  tab.click("Speed 30")
+  tab.click("Stop the wheel")
+  tab.reload()
+  tab.click("Cabinet")
+  expect tab.texts(css(".totals")) == ["3 plates, 3 stars, 2 seals"]
+}
+
+test "a plate that the earlier page wins is kept, until this one makes its first move" {
+  tab = open_earlier_save(Progress { round: solved_round(2) })
+  won = Progress { round: stopped_round(), trophies: [tea_trophy(30)] }
+  is_heard = each(true, false)
+  tab.store(:local, "progress", json.encode(won), is_heard: is_heard)
+  tab.click(if is_heard { "Spin another" } else { "Stop the wheel" })
+  tab.reload()
+  tab.click("Cabinet")
+  expect tab.texts(css(".totals")) == ["1 plate, 3 stars, 0 seals"]
+}
+
+test "another tab's first plate doesn't take this one away from the lesson" {
+  tab = open_tab("/")
+  wait(1s)
+  open_tab("/").click("Play")
+  wait(1s)
+  expect tab.is_visible("Spin a mystery plate")
 }

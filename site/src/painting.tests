@@ -65,7 +65,10 @@ test "each motif's 48 ghosts can be told apart on a phone" {
   for shift in 0..7 {
     plate.ware = Ware.all[shift % 4]
     for band in 0..5 { plate.bands[band].motif = Motif.all[1 + (band + shift) % 7] }
-    tab.store(:local, "progress", json.encode(Progress { round: after_burst(:charger, plate, 15) }))
+    tab.store(:unsent, "progress", json.encode(Progress {
+      round: after_burst(:charger, plate, 15),
+    }))
+
     expect count_motifs(tab, [12, 0, 0, 0, 48]) == [12, 0, 0, 0, 48]
   }
 }

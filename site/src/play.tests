@@ -84,8 +84,8 @@ test "a plate that another tab deals isn't lit by this tab's burst" {
 
 test "a saved plate that isn't fair is replaced" {
   tab = open_tea_plate()
-  saved = tab.stored(:local, "progress") else ""
-  tab.store(:local, "progress", saved.replace(`"speed":30`, `"speed":130`))
+  saved = tab.stored(:unsent, "progress") else ""
+  tab.store(:unsent, "progress", saved.replace(`"speed":30`, `"speed":130`))
   expect tab.is_visible("Tulips")  // An open tab keeps the last plate that it could read.
   tab.reload()
   tab.click("Play")
@@ -94,8 +94,8 @@ test "a saved plate that isn't fair is replaced" {
 
 test "a saved plate with two bands of one count is replaced" {
   tab = open_tea_plate()
-  saved = tab.stored(:local, "progress") else ""
-  tab.store(:local, "progress", saved.replace(`"count":3`, `"count":4`))
+  saved = tab.stored(:unsent, "progress") else ""
+  tab.store(:unsent, "progress", saved.replace(`"count":3`, `"count":4`))
   tab.reload()
   tab.click("Play")
   expect tab.attribute("Saucer", "aria-pressed") == "true"

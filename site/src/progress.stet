@@ -24,8 +24,10 @@ pub data Progress {
 Trophy is Json
 Progress is Json
 
+pub fn open(text: Str) -> Progress { json.try_decode<Progress>(text) else salvage(text) }
+
 // The parts of a save that can be read by themselves, so that one bad value doesn't cost the rest.
-pub fn salvage(text: Str) -> Progress {
+fn salvage(text: Str) -> Progress {
   var kept = Progress {}
   parts = json.try_decode<Map<Text, RawJson>>(text) else return kept
   kept.round = read_part<Round>(parts, "round")

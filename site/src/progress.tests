@@ -29,7 +29,7 @@ test "damage to one part of a save loses that part, and no other" with test_tabs
     var parts = copy sound
     parts[part] = damage
     saved = `{"round":` + parts[0] + `,"is_helped":false,"trophies":[` + parts[1..].join(",") + `]}`
-    tab.store(:local, "progress", saved, is_heard: false)
+    tab.store(:unsent, "progress", saved, is_heard: false)
     tab.reload()
     if part != 0 {
       expect tab.is_checked("Speed 30") and not tab.is_checked("Cross out for me")
@@ -73,7 +73,7 @@ test "a save from before appraisals loads whole, with an ordinary round" with te
   expect tab.value("Count of tulips") == "2" and tab.name_of(css(".stars")) == "3 of 3 stars"
 
   tab.click("Fire a burst")
-  expect tab.stored(:local, "progress.unread") is none
+  expect tab.stored(:unsent, "progress.unread") is none
   tab.click("Cabinet")
   expect tab.texts(css(".totals")) == ["2 plates, 5 stars, 0 seals"]
 }

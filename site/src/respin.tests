@@ -20,7 +20,7 @@ const switches = css(".segmented [aria-pressed=true]")
 const no_respin = "This plate can't be respun, since its lamp suits it at no other speed."
 
 fn saved(tab: BrowserTab) -> Progress {
-  json.decode<Progress>(tab.stored(:local, "progress") else "")
+  json.decode<Progress>(tab.stored(:unsent, "progress") else "")
 }
 
 fn secret(tab: BrowserTab) -> Plate {
@@ -70,7 +70,7 @@ test "each press draws its speed anew" {
   tab = open_round(ended)
   var speeds = Set<Speed>()
   for _ in 0..6 {
-    tab.store(:local, "progress", json.encode(Progress { round: ended }))
+    tab.store(:unsent, "progress", json.encode(Progress { round: ended }))
     tab.click(respin)
     _ = speeds.add(secret(tab).speed)
   }

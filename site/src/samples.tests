@@ -1,9 +1,9 @@
 // Plates and steps for the other tests to use.
 import json
 import math { tau }
-import test_tabs { BrowserTab, TestColor, css, open_blank_tab, wait }
+import test_tabs { BrowserTab, TestColor, css, open_tab, wait }
 import ./level { Level }
-import ./progress { Progress }
+import ./progress { Progress, Trophy }
 import ./plate { Band, Motif, Plate }
 import ./puzzle { Puzzle }
 import ./round { Round }
@@ -19,6 +19,10 @@ pub fn plate_of(speed: Speed, counts: [Count]) -> Plate {
 
 pub fn round_of(level: Level, speed: Speed, counts: [Count]) -> Round {
   Round(Puzzle.of(level, plate_of(speed, counts)) else panic("the sample isn't fair"))
+}
+
+pub fn tea_trophy(speed: Speed) -> Trophy {
+  Trophy { level: :tea, plate: plate_of(speed, [3, 4, 7]), bursts: 2 }
 }
 
 pub const lamp_a: List<Rate> = [12, 14, 23, 25, 27, 28, 33, 34]
@@ -49,9 +53,9 @@ pub fn one_speed_appraisal() -> Round {
 }
 
 pub fn open_round(take round: Round, browser: Str = "tab") -> BrowserTab {
-  tab = open_blank_tab(browser: browser)
-  tab.store(:local, "progress", json.encode(Progress { round }))
-  tab.visit("/")
+  tab = open_tab("/", browser: browser)
+  tab.store(:unsent, "progress", json.encode(Progress { round }), is_heard: false)
+  tab.reload()
   tab
 }
 

@@ -103,7 +103,7 @@ test "a burst that's cut short doesn't change which flash is held of the next pl
   // Another tab deals a plate and fires at it. After 45 steps of 10°, a fish is at 90°.
   var round = round_of(:tea, 37, [2, 3, 7])
   round.fire(36)
-  tab.store(:local, "progress", json.encode(Progress { round }))
+  tab.store(:unsent, "progress", json.encode(Progress { round }))
   expect tab.has_text(css(".caption"), "Last flash, held")
   expect paint_at(tab, [20, 90]) == ["bare", "solid"]
 }

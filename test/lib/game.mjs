@@ -34,7 +34,8 @@ export function see(tab, selector, text) {
 export function press(tab, name) {
   return tab.until(name => {
     const control = [...document.querySelectorAll("button:enabled, input")].find(each => {
-      return each.checkVisibility() && (each.ariaLabel ?? each.innerText.trim()) === name;
+      const label = each.ariaLabel ?? (each.labels[0] ?? each).innerText.trim();
+      return each.checkVisibility() && label === name;
     });
     control?.click();
     return control !== undefined;
