@@ -1,0 +1,76 @@
+// What the player is told when some of a save can't be read.
+import json
+import test_tabs { BrowserTab, css, open_blank_tab, open_tab }
+import ./progress { Progress }
+import ./samples { fire_at, solved_round, tea_trophy }
+
+with test_tabs
+
+const notices = css(".damage p")
+const download = "Download the damaged save"
+const whole_save_lost = "Your save couldn't be read, so the whole save was left out."
+const plate_lost = "Your save was damaged, and 1 plate was left out."
+const round_lost = "Your save was damaged, and the round was left out."
+
+fn sound_save() -> Text {
+  json.encode(Progress { round: solved_round(2), trophies: [tea_trophy(22), tea_trophy(23)] })
+}
+
+fn cut_save() -> Text { sound_save().first_bytes(sound_save().size - 9) }
+
+fn without_speed(save: Str, speed: Int) -> Text {
+  save.replace(`{"speed":` + "{speed}", `{"speed":"x"`)
+}
+
+fn reopen_on(tab: BrowserTab, save: Str) {
+  tab.store(:unsent, "progress", save, is_heard: false)
+  tab.reload()
+}
+
+fn totals(tab: BrowserTab) -> Text {
+  tab.click("Cabinet")
+  tab.texts(css(".totals")).join("")
+}
+
+test "a save that's cut short gets a notice on every screen, until that's dismissed" {
+  set_time_limit(2m)
+
+  tab = open_blank_tab()
+  is_from_earlier_page = each(true, false)
+  if is_from_earlier_page { tab.store(:local, "progress", cut_save()) }
+  tab.visit("/")
+  if not is_from_earlier_page { reopen_on(tab, cut_save()) }
+
+  expect tab.texts(notices) == [whole_save_lost]
+  expect totals(tab) == "0 plates, 0 stars, 0 seals" and tab.texts(notices) == [whole_save_lost]
+  tab.click("Play")
+  fire_at(tab, 20)
+  tab.reload()
+  expect tab.texts(notices) == [whole_save_lost]
+  tab.click(download)
+  expect tab.downloads().map(file => file.text()) == [cut_save()]
+
+  tab.click("Dismiss")
+  expect tab.texts(notices) == []
+  tab.reload()
+  expect tab.texts(notices) == [] and tab.texts(css(".brake strong")) == ["1 burst"]
+}
+
+test "the notice says what was left out, even after an earlier one was dismissed" {
+  set_time_limit(2m)
+
+  tab = open_tab("/")
+  for (save, notice, has_round, kept) in [
+    (without_speed(sound_save(), 22), plate_lost, true, "1 plate, 3 stars, 0 seals"),
+    (without_speed(sound_save(), 22), plate_lost, true, "1 plate, 3 stars, 0 seals"),
+    (without_speed(sound_save(), 30), round_lost, false, "2 plates, 6 stars, 0 seals"),
+  ] {
+    reopen_on(tab, save)
+    expect tab.texts(notices) == [notice]
+    tab.click("Dismiss")
+    tab.reload()
+    expect tab.texts(notices) == []
+    expect tab.is_visible("Watch 21 again") == has_round
+    expect totals(tab) == kept
+  }
+}
