@@ -74,3 +74,30 @@ test "the notice says what was left out, even after an earlier one was dismissed
     expect totals(tab) == kept
   }
 }
+
+test "wherever a save is spoiled, and however the page meets it, the player is told and can have it" {
+  set_time_limit(4m)
+
+  sound = sound_save()
+  meeting = each("on opening", "from another tab", "after sleeping")
+  places = [3, sound.size - 20] + ["is_stopped", "is_helped", "trophies", "has_seal", "22"].map(
+    word => sound.find_bytes(word) else panic("the save has no such word")
+  )
+
+  tab = open_tab("/")
+  for i, at in places {
+    reopen_on(tab, sound)
+    expect tab.texts(notices) == []
+    spoiled = "{sound[..at]}?{sound[at + 1..]}"
+    tab.store(:unsent, "progress", spoiled, is_heard: meeting == "from another tab")
+    if meeting == "on opening" { tab.reload() }
+    if meeting != "after sleeping" { expect tab.count(notices) == 1 }
+
+    // This saves over the damage.
+    tab.click("Play")
+    tab.click("Cross out for me")
+    tab.reload()
+    tab.click(download)
+    expect tab.downloads().size == i + 1 and tab.downloads()[i].text() == spoiled
+  }
+}
