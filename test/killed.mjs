@@ -113,6 +113,16 @@ test("a plate that's dealt before the save has come back doesn't replace it", ()
   });
 });
 
+test("a notice of damage comes back, and so does its dismissal", () => withBrowser(async browser => {
+  let tab = await startFrom(browser, JSON.stringify({ trophies: twoPlates }).slice(0, -9), false);
+  await press(tab, "Play");
+  tab = await killAndReopen(browser);
+  await press(tab, "Dismiss");
+  tab = await killAndReopen(browser);
+  await see(tab, "button", "Fire a burst");
+  await tab.until(() => !document.querySelector(".damage"));
+}));
+
 // Keeps every IndexedDB store busy, until `isReleased`.
 async function holdUpDatabases() {
   for (const { name } of await indexedDB.databases()) {

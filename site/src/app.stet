@@ -6,6 +6,7 @@ import ./evidence
 import ./frames
 import ./game
 import ./lesson { Lesson }
+import ./notice { DamageNotices }
 import ./play { Play }
 import ./progress { Progress }
 import ./puzzle { Puzzle }
@@ -35,8 +36,9 @@ claim never uses Round.fire except [game.fire]
 claim never uses Round.stop except [game.stop_wheel]
 claim never uses Puzzle.of except [game.deal, Round.respun_at]
 
-// Apart from the chart's switch, all that's saved goes through `Progress.make_move`.
-claim never uses Storage.set except [game.save_move, game.set_helped]
+// Apart from the chart's switch and the notices, all that's saved goes through
+// `Progress.make_move`.
+claim never uses Storage.set except [game.save_move, game.set_helped, game.dismiss]
 
 table Screen | title: Str {
   lesson     | "The trick"
@@ -69,6 +71,7 @@ view Page() {
       </tabs.Tabs>
     </header>
     <main>
+      <DamageNotices/>
       <tabs.Panel id="screens">
         match @screen {
           :lesson => <Lesson on.play={start_playing()}/>

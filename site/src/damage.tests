@@ -101,3 +101,60 @@ test "wherever a save is spoiled, and however the page meets it, the player is t
     expect tab.downloads().size == i + 1 and tab.downloads()[i].text() == spoiled
   }
 }
+
+test "a notice names the round and the plates together, and each damaged save has its own" {
+  tab = open_tab("/")
+  expect tab.texts(notices) == []
+  first = without_speed(without_speed(without_speed(sound_save(), 22), 23), 30)
+  both_lost = "Your save was damaged, and the round and 2 plates were left out."
+  reopen_on(tab, first)
+  tab.click("Play")
+  second = (tab.stored(:unsent, "progress") else "").replace(`"trophies":[]`, `"trophies":7`)
+  reopen_on(tab, second)
+  cabinet_lost = "Your save was damaged, and every plate was left out."
+  expect tab.texts(notices) == [both_lost, cabinet_lost]
+
+  tab.click(css(".damage:nth-child(1) button", text: download))
+  tab.click(css(".damage:nth-child(2) button", text: download))
+  expect tab.downloads().map(file => file.text()) == [first, second]
+  tab.click(css(".damage:nth-child(1) button", text: "Dismiss"))
+  expect tab.texts(notices) == [cabinet_lost]
+}
+
+test "an open tab keeps what it had, and one dismissal does for every tab" {
+  tab = open_tab("/")
+  reopen_on(tab, sound_save())
+  tab.store(:unsent, "progress", cut_save())
+  other = open_tab("/")
+  expect other.texts(notices) == [whole_save_lost]
+  expect tab.texts(notices) == [
+    "Your save couldn't be read, so its latest version was left out, and you're going on from the one before.",
+  ]
+
+  tab.click("Dismiss")
+  expect tab.texts(notices) == [] and other.texts(notices) == []
+  expect totals(other) == "2 plates, 6 stars, 0 seals"
+}
+
+test "when nothing can be saved, the damaged text stays where it is, and the notice comes back" {
+  tab = open_tab("/")
+  reopen_on(tab, cut_save())
+  tab.set_storage_full(true)
+  tab.click("Play")
+  fire_at(tab, 20)
+  expect tab.texts(notices) == [whole_save_lost]
+  tab.click(css(".damage button", text: "Dismiss"))
+  expect tab.texts(notices) == []
+  tab.reload()
+  expect tab.texts(notices) == [whole_save_lost]
+}
+
+test "the download is exact, whatever the save had turned into" {
+  text = each("", "\u{feff}é\u{0}\r\n\"\\ 🍵 <b>")
+  tab = open_tab("/")
+  reopen_on(tab, text)
+  tab.click("Play")
+  tab.reload()
+  tab.click(download)
+  expect tab.downloads().size == 1 and tab.downloads()[0].body == text.bytes
+}

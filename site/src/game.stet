@@ -1,5 +1,6 @@
 // The game's state: the saved round, and what the lamp is doing in this tab.
 import storage
+import ./damage { Damage }
 import ./frames
 import ./level { Level, all_rates }
 import ./playback { last_flash_of_burst }
@@ -11,15 +12,27 @@ import ./strobe { Count, Rate, Speed }
 const braking_ms = 2400.0
 const storage_key = "progress"
 
-// This stands in while the slot has no save that it can read. It isn't the slot's `from_text`, or
-// an open tab would deal over a round as soon as a newer version of the page had saved one.
-var stand_in_text = saved_text()
-live stand_in = @stand_in_text.map(progress.open) else Progress {}
+// The saved text, which is only kept up to date while the slot has none that it can read.
+var unread_text = saved_text()
+
+// This stands in until the slot has read a save. It isn't the slot's `from_text`, or an open tab
+// would deal over a round as soon as a newer version of the page had saved one that it can't read.
+live stand_in = @unread_text.map(progress.open) else Progress {}
 
 // Only this area outlasts a killed browser.
-live saved = storage.slot(storage_key, @stand_in, area: :unsent)
+live saved = storage.slot(storage_key, @stand_in, from_text: progress.try_open, area: :unsent)
 live other_tabs = storage.watch(storage_key, on.outside_change: catch_up())
 
+// An open tab goes on from the last save that it read, and its next move replaces the damaged one.
+// If that write fails, the slot's own value has the notice.
+live passed_over: List<Damage> = match @unread_text {
+  some(text) if @saved.is_unreadable and @saved.found is not none and not @saved.has_failed => {
+    [Damage { text, losses: [:latest_save] }]
+  }
+  else => []
+}
+
+pub live damages = @saved.value.damages + @passed_over
 pub live current = @saved.value.round
 pub live is_helped = @saved.value.is_helped
 pub live trophies = @saved.value.trophies
@@ -53,7 +66,7 @@ fn saved_text() -> Text? {
 
 fn catch_up() {
   @saved.read_again()
-  if @saved.found is none { @stand_in_text = saved_text() }
+  if @saved.found is none or @saved.is_unreadable { @unread_text = saved_text() }
 }
 
 // Waits until whatever a killed browser took has been put back, which files have to wait for too.
@@ -68,6 +81,8 @@ fn nearest_rate(rates: [Rate], wanted: Rate) -> Rate {
 
 fn save(change: pure fn(edit Progress)) {
   catch_up()
+  unsaved = copy @passed_over
+  if not unsaved.is_empty() { @saved.change(it => it.damages.extend(unsaved)) }
   @saved.change(change)
 }
 
@@ -113,6 +128,8 @@ pub fn name_count(band: Size, count: Count?) {
 pub fn name_speed(speed: Speed) { change_round(it => it.name_speed(speed)) }
 
 pub fn set_helped(wanted: Bool) { save(it => it.is_helped = wanted) }
+
+pub fn dismiss(seen: Damage) { save(it => it.dismiss(seen)) }
 
 // The answer is made final first, since the plate can be read before it has quite stopped.
 pub action stop_wheel() {

@@ -105,7 +105,7 @@ test "the earlier page's save opens whole, and play goes on from it" {
   earlier = Progress { round: appraisal_after([12]), trophies: [tea_trophy(22), sealed] }
   tab = open_earlier_save(earlier)
   expect tab.texts(css(".notches span")) == ["12", "14", "23", "25", "27", "28", "33", "34"]
-  expect tab.texts(css(".notebook td button")) == ["12"]
+  expect tab.texts(css(".notebook td button")) == ["12"] and tab.count(css(".damage")) == 0
   tab.click("Cabinet")
   expect tab.texts(css(".totals")) == ["2 plates, 3 stars, 1 seal"]
 

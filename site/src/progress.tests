@@ -1,5 +1,5 @@
 import test_tabs { css, open_tab }
-import ./samples { appraisal_after, plate_of, solved_round, stopped }
+import ./samples { appraisal_after, plate_of, solved_round, stopped, tea_trophy }
 
 // The JSON with each of its values in turn, at any depth, replaced by one that can't be read.
 fn damaged(text: Str) -> List<Text> {
@@ -40,19 +40,52 @@ test "damage to one part of a save loses that part, and no other" with test_tabs
   }
 }
 
-test "salvage leaves out nothing that's sound" (is_helped: Bool, trophies: List<Trophy>) {
-  sound = Progress { round: each(none, some(solved_round(2))), is_helped, trophies }
-  expect salvage(json.encode(sound)) == sound
+test "nothing that's sound is left out" (is_helped: Bool, trophies: List<Trophy>, earlier: Text) {
+  damages: List<Damage> = [Damage { text: earlier, losses: [:round] }]
+  sound = Progress { round: each(none, some(solved_round(2))), is_helped, trophies, damages }
+  expect open(json.encode(sound)) == sound
+
+  text = `{"unknown":1,` + json.encode(sound)[1..]
+  expect open(text) == Progress { ..sound, damages: damages + [Damage { text, losses: [:part] }] }
 }
 
-expect salvage(each("", "[]", `{"round":{`)) == Progress {}
+test "a save that isn't a JSON object is left out whole" {
+  text = each("", "[]", "null", `{"round":{`)
+  expect open(text) == Progress { damages: [Damage { text, losses: [:save] }] }
+}
+
+test "a cut or a changed character is told truly, and never lets a plate be won twice" {
+  set_time_limit(2m)
+
+  won = Progress { round: stopped(solved_round(2)), trophies: [tea_trophy(22), tea_trophy(30)] }
+  sound = json.encode(won)
+  for at in 0..sound.size {
+    (before, after) = (sound[..at], sound[at + 1..])
+    for text in ["{before}", "{before}?{after}", "{before}{after}", "{before}9{after}"] {
+      var opened = open(text)
+      var missing = List<Loss>()
+      if opened.round is none { missing.push(:round) }
+      if opened.trophies.size == 1 { missing.push(:plates(1)) }
+      if opened.trophies.is_empty() { missing.push(:cabinet) }
+
+      told = opened.damages.flat_map(damage => damage.losses)
+      expect told == missing
+        or (told == [:part] and missing.is_empty())
+        or (told == [:save] and missing == [:round, :cabinet])
+
+      kept = opened.trophies.size
+      opened.stop_wheel()
+      expect opened.trophies.size == kept
+    }
+  }
+}
 
 test "a saved appraisal is refused if it has a fourth burst, or a lamp that can't be dealt" {
   saved = json.encode(Progress { round: appraisal_after([12, 14, 28]) })
-  expect salvage(saved).round == appraisal_after([12, 14, 28])
-  expect salvage(saved.replace("[12,14,28]", "[12,14,28,23]")).round is none
-  expect salvage(saved.replace("[12,14,28]", "[12,14,29]")).round is none
-  expect salvage(saved.replace("14,23,25,", "14,16,23,")).round is none
+  expect open(saved).round == appraisal_after([12, 14, 28])
+  expect open(saved.replace("[12,14,28]", "[12,14,28,23]")).round is none
+  expect open(saved.replace("[12,14,28]", "[12,14,29]")).round is none
+  expect open(saved.replace("14,23,25,", "14,16,23,")).round is none
 }
 
 const save_before_appraisals = `{"round":{"puzzle":{"level":"charger","plate":{"speed":66,"bands":[`
@@ -73,7 +106,7 @@ test "a save from before appraisals loads whole, with an ordinary round" with te
   expect tab.value("Count of tulips") == "2" and tab.name_of(css(".stars")) == "3 of 3 stars"
 
   tab.click("Fire a burst")
-  expect tab.stored(:unsent, "progress.unread") is none
+  expect tab.stored(:unsent, "progress.unread") is none and tab.count(css(".damage")) == 0
   tab.click("Cabinet")
   expect tab.texts(css(".totals")) == ["2 plates, 5 stars, 0 seals"]
 }
@@ -90,4 +123,9 @@ test "each other speed is about as likely as the rest in a respin" {
 
   expect tally.size == 39 and not tally.has(30)
   expect tally.all((speed, times) => 20 <= speed <= 59 and 65 <= times <= 135)
+}
+
+test "the oldest saves, which had no switch and no cabinet, are sound" {
+  text = `{"round":` + json.encode(solved_round(2)) + each("}", `,"is_helped":true}`)
+  expect open(text) == Progress { round: solved_round(2) }
 }

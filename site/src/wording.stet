@@ -1,4 +1,5 @@
 // The page's words for what the lamp shows.
+import ./damage { Loss }
 import ./plate { Band, Motif, Sighting }
 import ./strobe { Count, Look, Motion, Rate, Speed }
 
@@ -122,3 +123,26 @@ expect advance(1, 20, 24) == "5/6 of a repeat"
 expect advance(7, 34, 24) == "9 + 11/12 repeats"
 expect rivals([1, 2, 3, 4, 5, 6, 7, 8, 9, 10]).ends_with("8, 9 and 10.")
 expect rivals([1, 2, 3, 4, 5, 6, 7, 8, 9, 10, 11]).ends_with("9, 10 and 1 more.")
+
+pub fn losses(lost: [Loss]) -> Text {
+  names = listed(lost.map(name_of_loss))
+  match lost {
+    [:save] => "Your save couldn't be read, so {names} was left out."
+    [:latest_save] => "Your save couldn't be read, so {names} was left out, "
+      + "and you're going on from the one before."
+    [:round] | [:plates(1)] | [:cabinet] | [:part] =>
+      "Your save was damaged, and {names} was left out."
+    else => "Your save was damaged, and {names} were left out."
+  }
+}
+
+fn name_of_loss(loss: Loss) -> Text {
+  match loss {
+    :save => "the whole save"
+    :latest_save => "its latest version"
+    :round => "the round"
+    :plates(count) => count.with_noun("plate", "plates")
+    :cabinet => "every plate"
+    :part => "part of it"
+  }
+}
