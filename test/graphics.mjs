@@ -2,7 +2,7 @@
 // The pictures come back by themselves when the browser restarts its graphics.
 import { test } from "node:test";
 import { withBrowser } from "./lib/chromium.mjs";
-import { fireAt, openSave, see, teaRound } from "./lib/game.mjs";
+import { fireAt, openSave, press, see, teaRound, twoPlates } from "./lib/game.mjs";
 
 // Only an accelerated canvas is lost, and these give one without a GPU.
 const accelerated = [
@@ -46,3 +46,24 @@ test("a held burst comes back, and costs nothing", () => withBrowser(async brows
   await restartKeepsPictures(browser, tab, 1);
   await see(tab, ".brake strong", "1 burst");
 }, accelerated));
+
+// With less motion every picture is still, so none is mended by its next frame.
+const stopped = speed => teaRound({ bursts: [20, 21], counts: [3, 4, 7], speed, is_stopped: true });
+
+for (const [name, screen, round, pictures] of [
+  ["the lesson", "The trick", teaRound(), 1],
+  ["a plate with the lamp off", "Play", teaRound(), 1],
+  ["a debrief's plate at rest", "Play", stopped(30), 1],
+  ["a debrief's two plates", "Play", stopped(42), 2],
+  ["the cabinet", "Cabinet", teaRound(), 2],
+]) {
+  test(`each restart leaves ${name} as before`, () => withBrowser(async browser => {
+    const tab = await browser.newTab();
+    const features = [{ name: "prefers-reduced-motion", value: "reduce" }];
+    await tab.send("Emulation.setEmulatedMedia", { features });
+    await openSave(tab, { round, trophies: twoPlates });
+    await press(tab, screen);
+    await see(tab, "[role=tab][aria-selected=true]", screen);
+    for (let restart = 0; restart < 2; restart++) await restartKeepsPictures(browser, tab, pictures);
+  }, accelerated));
+}
