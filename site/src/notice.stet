@@ -14,4 +14,6 @@ pub view DamageNotices() {
   }
 }
 
-fn download(text: Str) { Files.download(Files.from_bytes("damaged-save.txt", "text/plain", text)) }
+fn download(text: Str) {
+  Files.download(Files.from_bytes("damaged-save.txt", "text/plain", text))
+}
