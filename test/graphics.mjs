@@ -59,8 +59,7 @@ for (const [name, screen, round, pictures] of [
 ]) {
   test(`each restart leaves ${name} as before`, () => withBrowser(async browser => {
     const tab = await browser.newTab();
-    const features = [{ name: "prefers-reduced-motion", value: "reduce" }];
-    await tab.send("Emulation.setEmulatedMedia", { features });
+    await tab.setPreferences({ "prefers-reduced-motion": "reduce" });
     await openSave(tab, { round, trophies: twoPlates });
     await press(tab, screen);
     await see(tab, "[role=tab][aria-selected=true]", screen);

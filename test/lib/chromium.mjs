@@ -115,6 +115,20 @@ class Tab {
     throw new Error(`Never true: ${code}\nfor: ${args}\nThe page shows: ${shown}`);
   }
 
+  resize(width) {
+    const size = { width, height: 800, deviceScaleFactor: 1, mobile: false };
+    return this.send("Emulation.setDeviceMetricsOverride", size);
+  }
+
+  // This is the size in the browser's settings, which a page's `rem` follows.
+  setFontSize(standard) { return this.send("Page.setFontSizes", { fontSizes: { standard } }) }
+
+  // It takes media features, as in { "forced-colors": "active" }.
+  setPreferences(wanted) {
+    const features = Object.entries(wanted).map(([name, value]) => ({ name, value }));
+    return this.send("Emulation.setEmulatedMedia", { features });
+  }
+
   async visit(path = "/") {
     await this.send("Page.navigate", { url: origin + path });
     await this.until(() => document.readyState === "complete");
