@@ -4,6 +4,7 @@ import assert from "node:assert/strict";
 import { test } from "node:test";
 import { withBrowser } from "./lib/chromium.mjs";
 import { openSave, press, roundOf, see } from "./lib/game.mjs";
+import { forEachScreen, layoutFaults } from "./lib/layout.mjs";
 
 const fontSizes = [16, 20, 24];
 
@@ -58,4 +59,43 @@ test("the lesson's paragraphs grow with the font size", () => withBrowser(async 
   }
 
   assert.deepEqual(shown, ["15px", "18.75px", "22.5px"]);
+}));
+
+// These are the narrowest widths of each layout, in rem, and some phones', in pixels.
+const widthsAt = size => [320, 360, 390, ...[20, 24, 36, 56, 68, 75].map(rem => rem * size)];
+
+test("every screen fits, with its numbers apart", () => withBrowser(async browser => {
+  const tab = await browser.newTab();
+  await tab.setPreferences({ "prefers-reduced-motion": "reduce" });
+  const faults = [];
+  await forEachScreen(tab, async screen => {
+    for (const size of fontSizes) {
+      await tab.setFontSize(size);
+      for (const width of new Set(widthsAt(size))) {
+        await tab.resize(width);
+        const found = await tab.run(layoutFaults);
+        faults.push(...found.map(fault => `${screen}, ${size} at ${width}: ${fault}`));
+      }
+    }
+  });
+
+  assert.deepEqual(faults, []);
+}));
+
+test("every paragraph, heading and button grows in proportion", () => withBrowser(async browser => {
+  const tab = await browser.newTab();
+  await tab.resize(1920);
+  await forEachScreen(tab, async screen => {
+    const shown = [];
+    for (const size of [16, 24]) {
+      await tab.setFontSize(size);
+      shown.push(await tab.run(size => {
+        return [...document.querySelectorAll("p, h1, h2, h3, li, button, select")].map(each => {
+          return (parseFloat(getComputedStyle(each).fontSize) / size).toFixed(2);
+        });
+      }, size));
+    }
+
+    assert.deepEqual(shown[1], shown[0], screen);
+  });
 }));
