@@ -4,7 +4,7 @@
 
 /* A strobe needs a dark room, so the page has no light theme. */
 :root {
-  --font-size: 15px;
+  --font-size: 0.9375rem;
   --font-heading: "Iowan Old Style", "Palatino Linotype", Palatino, "Liberation Serif", serif;
   --gilt: #e9c46a;
 }
@@ -22,7 +22,7 @@
 
 .studio {
   min-height: 100dvh;
-  padding: 0 max(1rem, 50vw - 38rem) 1rem;
+  padding: 0 max(min(1rem, 5vw), 50vw - 38rem) 1rem;
   background: radial-gradient(circle at 28% 22rem, #1e2a45, #0c111d 38rem);
 }
 
@@ -39,6 +39,8 @@ main [role=tabpanel] { margin: 0; padding: 0 }
 .caption { position: absolute; top: 0; left: 0; margin: 0; color: var(--muted-foreground); font-size: 0.8rem; line-height: 1.35 }
 .caption strong { display: block; color: var(--foreground) }
 .fire { min-width: 8.75rem }
+.segmented { flex-wrap: wrap; max-width: 100% }
+.segmented button { flex: 1 0 auto }
 
 .desk { display: grid; grid-template-columns: minmax(0, 1fr); gap: 1.1rem }
 .desk :is(h2, h3, p) { margin: 0 }
@@ -110,7 +112,7 @@ h2:focus-visible { outline: none }
 }
 
 /* The desk is narrow on a phone, and again where it only just fits beside the wheel. */
-@media (width < 36rem), (56rem <= width < 75rem) {
+@media (width < 38rem), (56rem <= width < 75rem) {
   .notebook :is(th, td) { padding-inline: 0.1rem; font-size: min(0.72rem, 3.1vw); text-align: center }
   .notebook :is(th, td):first-child { width: 3.6rem }
   .notebook .seen { display: inline-flex; flex-direction: column; gap: 0.1rem; font-size: min(0.68rem, 3vw) }
@@ -120,4 +122,17 @@ h2:focus-visible { outline: none }
   .desk .segmented button { padding-inline: 0.4rem; font-size: 0.85rem }
   .notebook :is(th, td):first-child { width: auto }
   .notebook td button { gap: 0.1rem; padding-inline: 0.2rem }
+}
+
+/* A phone is only this narrow in large type. */
+@media (width < 20rem) {
+  .row button { max-width: 100%; height: auto; padding-block: 0.3rem; white-space: normal }
+  .bands li { flex-wrap: wrap; justify-content: end; gap: 0.2rem 0.6rem }
+  .bands li > div { flex-basis: 7rem }
+
+  /* A burst's bands no longer fit on one line, so they wrap, each under its own name. */
+  .notebook thead { display: none }
+  .notebook tr { display: grid; grid-template-columns: repeat(3, 1fr); border-top: 1px solid var(--border) }
+  .notebook :is(td, .seen) { height: auto; border: 0; font-size: 0.72rem }
+  .notebook td + td::before { content: attr(data-label); display: block; color: var(--muted-foreground) }
 }

@@ -62,7 +62,7 @@ test("the lesson's paragraphs grow with the font size", () => withBrowser(async 
 }));
 
 // These are the narrowest widths of each layout, in rem, and some phones', in pixels.
-const widthsAt = size => [320, 360, 390, ...[20, 24, 36, 56, 68, 75].map(rem => rem * size)];
+const widthsAt = size => [320, 360, 390, ...[20, 24, 36, 38, 56, 68, 75].map(rem => rem * size)];
 
 test("every screen fits, with its numbers apart", () => withBrowser(async browser => {
   const tab = await browser.newTab();

@@ -23,7 +23,11 @@ h3 small { font-family: var(--font-sans) }
 .chart label:has(:checked) { background: var(--gilt); color: #1c1503; font-weight: 700 }
 
 .reasoning { min-height: 1.6rem; line-height: 1.8 }
-.group { padding: 0.1rem 0.45rem; border-radius: 1rem; background: #2b3a5e; color: var(--foreground); white-space: nowrap }
+.group { display: inline-block; padding: 0.1rem 0.45rem; border-radius: 1rem; background: #2b3a5e; color: var(--foreground); line-height: 1.2 }
+
+@media (width < 20rem) {
+  .chart { grid-template-columns: repeat(5, minmax(0, 1fr)) }
+}
 
 @media (width >= 75rem) {
   .chart.large { grid-template-columns: repeat(20, minmax(0, 1fr)); gap: 2px }

@@ -17,8 +17,12 @@ input { display: block; width: 100%; margin: 0.4rem 0 0 }
 .notches { display: flex; justify-content: space-between; padding-inline: 0.5rem; color: var(--muted-foreground); font-size: 0.7rem }
 .notches span { display: flex; justify-content: center; width: 0 }
 .notches .tuned { color: var(--gilt); font-weight: 700 }
-.notches .tried::after { content: ""; position: absolute; width: 4px; height: 4px; margin-top: 1.05rem; border-radius: 50%; background: var(--gilt) }
+.notches .tried::after { content: ""; position: absolute; width: 0.25rem; height: 0.25rem; margin-top: 1.05rem; border-radius: 50%; background: var(--gilt) }
 
-@media (width < 36rem), (56rem <= width < 68rem) {
+@media (20rem <= width < 36rem), (56rem <= width < 68rem) {
   .crowded span:nth-child(even) { color: transparent }
+}
+
+@media (width < 20rem) {
+  .crowded span:not(:nth-child(3n + 1)) { color: transparent }
 }

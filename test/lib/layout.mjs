@@ -7,6 +7,11 @@ const charger = played => roundOf("charger", 41, counts, { bursts, counts, ...pl
 const stopped = speed => ({ speed, is_stopped: true });
 const trophy = { level: "dinner", plate: { ...plateOf(88, [3, 4, 7, 9]), ware: "rose" }, bursts: 12 };
 
+const undecided = roundOf("charger", 116, [3, 6, 9, 11, 16], {
+  bursts: [16],
+  counts: [3, 6, null, null, 16],
+});
+
 const appraisal = teaRound({ bursts: [12, 14, 28], counts: [3, 4, 7] });
 appraisal.puzzle.lamp = [12, 14, 23, 25, 27, 28, 33, 34];
 
@@ -15,7 +20,7 @@ const screens = {
   "the lesson": [{}, [], "Spin a mystery plate"],
   "a tea plate": [{ round: teaRound({ bursts: [24, 18], counts: [3, 4, 7] }) }, [], "Watch again"],
   "a charger": [{ round: charger({ speed: 103 }) }, [], "Watch again"],
-  "a long forecast": [{ round: charger({ bursts: [12] }) }, [], "Fire a burst"],
+  "a long forecast": [{ round: undecided }, ["Slower flashes"], "Fire a burst"],
   "an appraisal": [{ round: appraisal }, [], "No bursts left"],
   "the question": [{ round: charger() }, ["New plate"], "Leave it"],
   "a win": [{ round: { ...teaRound(stopped(30)), counts: [3, 4, 7] } }, [], "Spin another"],
@@ -36,9 +41,12 @@ export async function forEachScreen(tab, look) {
 // This runs in the page.
 export function layoutFaults() {
   const faults = new Set();
-  const boxes = "html, dialog, button, li, .segmented, .dial, .brake, .damage, :has(> table)";
+  const boxes = "html, dialog, button, li, td, .segmented, .dial, .brake, .damage, :has(> table)";
   for (const box of document.querySelectorAll(boxes)) {
-    if (box.scrollWidth > box.clientWidth) faults.add(`${box.localName}.${box.className} overflows`);
+    const isClipped = box.matches("button, td") && box.scrollHeight > box.clientHeight;
+    if (box.scrollWidth > box.clientWidth || isClipped) {
+      faults.add(`${box.localName}.${box.className} overflows`);
+    }
   }
 
   const numbers = [];
