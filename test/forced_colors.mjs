@@ -4,11 +4,11 @@ import assert from "node:assert/strict";
 import { test } from "node:test";
 import { withBrowser } from "./lib/chromium.mjs";
 import { countTeaPlate, fireAt, openSave, press, see, teaRound } from "./lib/game.mjs";
-import { layoutFaults } from "./lib/layout.mjs";
+import { forEachScreen, layoutFaults } from "./lib/layout.mjs";
 
 async function openTheme(browser, theme) {
   const tab = await browser.newTab();
-  await tab.resize(390);
+  await tab.resize(390, 2600);
   await tab.setPreferences({
     "forced-colors": "active",
     "prefers-color-scheme": theme,
@@ -19,11 +19,7 @@ async function openTheme(browser, theme) {
 
 // The matches that have a color, at one point, that's far from the page's background.
 async function markedAmong(tab, selector, pointOf) {
-  await tab.run(selector => {
-    document.querySelector(selector).scrollIntoView({ block: "center" });
-    return Promise.all(document.getAnimations().map(each => each.finished));
-  }, selector);
-
+  await tab.until(() => document.getAnimations().length === 0);
   const { data } = await tab.send("Page.captureScreenshot");
   return tab.run(`async (selector, data) => {
     const bytes = Uint8Array.from(atob(data), char => char.charCodeAt(0));
@@ -31,14 +27,24 @@ async function markedAmong(tab, selector, pointOf) {
     const pen = new OffscreenCanvas(picture.width, picture.height).getContext("2d");
     pen.drawImage(picture, 0, 0);
     const greenAt = (x, y) => pen.getImageData(x, y, 1, 1).data[1];
-    return [...document.querySelectorAll(selector)]
-      .filter(each => Math.abs(greenAt(...(${pointOf})(each.getBoundingClientRect())) - greenAt(1, 1)) > 100)
-      .map(each => each.textContent);
+    return [...document.querySelectorAll(selector)].filter(each => {
+      const point = (${pointOf})(each.getBoundingClientRect());
+      return each.checkVisibility() && Math.abs(greenAt(...point) - greenAt(1, 1)) > 100;
+    }).map(each => each.textContent);
   }`, selector, data);
 }
 
-const filledSpeeds = tab => markedAmong(tab, ".chart label", box => [box.x + box.width / 2, box.y + 3]);
-const dottedRates = tab => markedAmong(tab, ".notches span", box => [box.x, box.y + 19]);
+function textsOf(tab, selector) {
+  return tab.run(selector => {
+    const shown = [...document.querySelectorAll(selector)].filter(each => each.checkVisibility());
+    return shown.map(each => each.textContent);
+  }, selector);
+}
+
+const nearTop = box => [box.x + box.width / 2, box.y + 3];
+const onTop = box => [box.x + box.width / 2, Math.round(box.y)];
+const middle = box => [box.x + box.width / 2, box.y + box.height / 2];
+const below = box => [box.x, box.y + 19];
 
 for (const theme of ["dark", "light"]) {
   test(`the named speed and the fired rates are marked, in a ${theme} theme`, () => {
@@ -55,10 +61,34 @@ for (const theme of ["dark", "light"]) {
           .filter(cell => getComputedStyle(cell).textDecorationLine === "none")
           .map(cell => cell.textContent);
       });
-      assert.deepEqual(
-        [left, await filledSpeeds(tab), await dottedRates(tab), await tab.run(layoutFaults)],
-        [["30", "42"], ["42"], ["18", "24"], []],
-      );
+      assert.deepEqual(left, ["30", "42"]);
+      assert.deepEqual(await markedAmong(tab, ".chart label", nearTop), ["42"]);
+      assert.deepEqual(await markedAmong(tab, ".notches span", below), ["18", "24"]);
+      assert.deepEqual(await tab.run(layoutFaults), []);
+    });
+  });
+
+  test(`every screen keeps each of its marks, in a ${theme} theme`, () => {
+    return withBrowser(async browser => {
+      const tab = await openTheme(browser, theme);
+      const faults = [];
+      await forEachScreen(tab, async screen => {
+        faults.push(...(await tab.run(layoutFaults)).map(fault => `${screen}: ${fault}`));
+        if (screen === "the question") return;  // Its backdrop dims the marks.
+
+        for (const [all, marked, pointOf] of [
+          [".chart label", ".chart label:has(:checked)", nearTop],
+          ["[aria-pressed]", "[aria-pressed=true]", nearTop],
+          [".notches span", ".notches .tried", below],
+          [".group", ".group", onTop],
+          [".stars svg", ".earned svg", middle],
+        ]) {
+          const [found, wanted] = [await markedAmong(tab, all, pointOf), await textsOf(tab, marked)];
+          if (JSON.stringify(found) !== JSON.stringify(wanted)) faults.push(`${screen}: ${marked}`);
+        }
+      });
+
+      assert.deepEqual(faults, []);
     });
   });
 }

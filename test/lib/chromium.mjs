@@ -115,8 +115,8 @@ class Tab {
     throw new Error(`Never true: ${code}\nfor: ${args}\nThe page shows: ${shown}`);
   }
 
-  resize(width) {
-    const size = { width, height: 800, deviceScaleFactor: 1, mobile: false };
+  resize(width, height = 800) {
+    const size = { width, height, deviceScaleFactor: 1, mobile: false };
     return this.send("Emulation.setDeviceMetricsOverride", size);
   }
 

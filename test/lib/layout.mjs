@@ -6,6 +6,7 @@ const bursts = [12, 15, 16, 18, 20, 24, 30, 36];
 const charger = played => roundOf("charger", 41, counts, { bursts, counts, ...played });
 const stopped = speed => ({ speed, is_stopped: true });
 const trophy = { level: "dinner", plate: { ...plateOf(88, [3, 4, 7, 9]), ware: "rose" }, bursts: 12 };
+const trophies = [...Array(200).fill(trophy), { ...trophy, has_seal: true }, "damaged"];
 
 const undecided = roundOf("charger", 116, [3, 6, 9, 11, 16], {
   bursts: [16],
@@ -18,7 +19,7 @@ appraisal.puzzle.lamp = [12, 14, 23, 25, 27, 28, 33, 34];
 // Each has a save, the buttons that lead to it, and some words that it shows.
 const screens = {
   "the lesson": [{}, [], "Spin a mystery plate"],
-  "a tea plate": [{ round: teaRound({ bursts: [24, 18], counts: [3, 4, 7] }) }, [], "Watch again"],
+  "a tea plate": [{ round: teaRound({ bursts: [24, 18, 13], counts: [3, 4, 7] }) }, [], "Watch again"],
   "a charger": [{ round: charger({ speed: 103 }) }, [], "Watch again"],
   "a long forecast": [{ round: undecided }, ["Slower flashes"], "Fire a burst"],
   "an appraisal": [{ round: appraisal }, [], "No bursts left"],
@@ -26,7 +27,7 @@ const screens = {
   "a win": [{ round: { ...teaRound(stopped(30)), counts: [3, 4, 7] } }, [], "Spin another"],
   "a loss": [{ round: charger(stopped(103)) }, [], "Spin another"],
   "an empty cabinet": [{}, ["Cabinet"], "Go to the wheel"],
-  "a full cabinet": [{ trophies: [...Array(200).fill(trophy), "x"] }, ["Cabinet"], "Dismiss"],
+  "a full cabinet": [{ trophies }, ["Cabinet"], "Dismiss"],
 };
 
 export async function forEachScreen(tab, look) {
