@@ -126,6 +126,7 @@ h2:focus-visible { outline: none }
 
 /* A phone is only this narrow in large type. */
 @media (width < 20rem) {
+  .masthead [role=tablist] { flex-wrap: wrap; gap: 0 0.6rem }
   .row button { max-width: 100%; height: auto; padding-block: 0.3rem; white-space: normal }
   .bands li { flex-wrap: wrap; justify-content: end; gap: 0.2rem 0.6rem }
   .bands li > div { flex-basis: 7rem }
@@ -134,5 +135,12 @@ h2:focus-visible { outline: none }
   .notebook thead { display: none }
   .notebook tr { display: grid; grid-template-columns: repeat(3, 1fr); border-top: 1px solid var(--border) }
   .notebook :is(td, .seen) { height: auto; border: 0; font-size: 0.72rem }
+  .notebook td:first-child { grid-column: 1 / -1; text-align: start }
   .notebook td + td::before { content: attr(data-label); display: block; color: var(--muted-foreground) }
+}
+
+/* A high-contrast theme leaves an icon's own colors, and gold is lost on white. */
+@media (forced-colors: active) {
+  .stars .earned svg { color: CanvasText }
+  .seal svg { fill: none }
 }

@@ -65,6 +65,10 @@ for (const theme of ["dark", "light"]) {
       assert.deepEqual(await markedAmong(tab, ".chart label", nearTop), ["42"]);
       assert.deepEqual(await markedAmong(tab, ".notches span", below), ["18", "24"]);
       assert.deepEqual(await tab.run(layoutFaults), []);
+
+      await tab.setFontSize(24);
+      await tab.resize(320);
+      assert.deepEqual(await tab.run(layoutFaults), []);
     });
   });
 

@@ -37,3 +37,9 @@ h3 small { font-family: var(--font-sans) }
 @media (pointer: coarse) {
   .chart label { height: 2.4rem }
 }
+
+/* A high-contrast theme drops any background that isn't one of its own colors. */
+@media (forced-colors: active) {
+  .chart label:has(:checked) { forced-color-adjust: none; background: Highlight; color: HighlightText; outline-color: CanvasText }
+  .group { border: 1px solid }
+}

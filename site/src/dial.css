@@ -17,12 +17,16 @@ input { display: block; width: 100%; margin: 0.4rem 0 0 }
 .notches { display: flex; justify-content: space-between; padding-inline: 0.5rem; color: var(--muted-foreground); font-size: 0.7rem }
 .notches span { display: flex; justify-content: center; width: 0 }
 .notches .tuned { color: var(--gilt); font-weight: 700 }
-.notches .tried::after { content: ""; position: absolute; width: 0.25rem; height: 0.25rem; margin-top: 1.05rem; border-radius: 50%; background: var(--gilt) }
+.notches .tried::after { content: ""; visibility: visible; position: absolute; width: 0.25rem; height: 0.25rem; margin-top: 1.05rem; border-radius: 50%; background: var(--gilt) }
 
 @media (20rem <= width < 36rem), (56rem <= width < 68rem) {
-  .crowded span:nth-child(even) { color: transparent }
+  .crowded span:nth-child(even) { visibility: hidden }
 }
 
 @media (width < 20rem) {
-  .crowded span:not(:nth-child(3n + 1)) { color: transparent }
+  .crowded span:not(:nth-child(3n + 1)) { visibility: hidden }
+}
+
+@media (forced-colors: active) {
+  .notches .tried::after { background: CanvasText }
 }

@@ -42,7 +42,8 @@ export async function forEachScreen(tab, look) {
 // This runs in the page.
 export function layoutFaults() {
   const faults = new Set();
-  const boxes = "html, dialog, button, li, td, .segmented, .dial, .brake, .damage, :has(> table)";
+  const boxes = "html, dialog, button, li, td, [role=tablist], :has(> table), "
+    + ".segmented, .dial, .brake, .damage";
   for (const box of document.querySelectorAll(boxes)) {
     const isClipped = box.matches("button, td") && box.scrollHeight > box.clientHeight;
     if (box.scrollWidth > box.clientWidth || isClipped) {
@@ -56,7 +57,7 @@ export function layoutFaults() {
     const { data, parentElement } = texts.currentNode;
     const style = getComputedStyle(parentElement);
     const isShown = parentElement.checkVisibility({ visibilityProperty: true })
-      && style.color !== "rgba(0, 0, 0, 0)" && !parentElement.closest(".sr-only");
+      && !parentElement.closest(".sr-only");
     if (!isShown || data.trim() === "") continue;
 
     const range = new Range();
