@@ -1,5 +1,5 @@
 import test_tabs { css }
-import ./samples { open_round, round_of, solved_round, stop_wheel }
+import ./samples { answered, fired, open_round, round_of, solved_round, stop_wheel }
 
 test "random steps never break the page" with test_tabs {
   set_time_limit(3m)
@@ -14,12 +14,8 @@ test "no screen has to be scrolled sideways, at the narrowest width of each layo
 
   // Each of these five bands crawls backward at some rate, which is the longest word.
   ordinary = round_of(:charger, 41, [2, 3, 5, 6, 8])
-  var round = each(ordinary, Round(puzzle.deal(:charger, 1, kind: :appraisal)))
-  for rate in round.puzzle.rates() { round.fire(rate) }
-  for band, count in [2, 3, 5, 6, 8] { round.name_count(band, count) }
-  round.name_speed(41)
-
-  tab = open_round(round)
+  round = each(ordinary, Round(puzzle.deal(:charger, 1, kind: :appraisal)))
+  tab = open_round(answered(fired(round, round.puzzle.rates()), 41, [2, 3, 5, 6, 8]))
   tab.set_frame_rate(4)
   var too_wide = List<Text>()
   for button in ["Play", "Stop the wheel", "Cabinet", "The trick"] {

@@ -1,17 +1,13 @@
 import ./model
 import ./puzzle { Puzzle }
-import ./samples { lamp_a, plate_of }
+import ./samples { plate_of, tea_appraisal_lamp, tea_plate }
 
-fn sets_under(lamp: [Rate]) -> List<List<Rate>> {
-  settling_sets(:tea, plate_of(30, [3, 4, 7]), lamp)
-}
+fn sets_under(lamp: [Rate]) -> List<List<Rate>> { settling_sets(:tea, tea_plate(), lamp) }
 
-fn may_be_dealt(lamp: List<Rate>) -> Bool {
-  Puzzle.of(:tea, plate_of(30, [3, 4, 7]), lamp: lamp) is not none
-}
+fn may_be_dealt(lamp: List<Rate>) -> Bool { Puzzle.of(:tea, tea_plate(), lamp: lamp) is not none }
 
 test "a lamp may be dealt if up to 28 sets settle the plate" {
-  expect sets_under(lamp_a).size == 20 and may_be_dealt(lamp_a)
+  expect sets_under(tea_appraisal_lamp).size == 20 and may_be_dealt(tea_appraisal_lamp)
 
   at_limit: List<Rate> = [18, 19, 21, 22, 23, 24, 25, 32]
   expect sets_under(at_limit).size == 28 and may_be_dealt(at_limit)

@@ -1,7 +1,9 @@
 import json
 import test_tabs { css, open_tab }
 import ./progress { Progress }
-import ./samples { answered, appraisal_after, open_round, plate_of, solved_round, stop_wheel }
+import ./samples {
+  answered, appraisal_after, open_round, plate_of, solved_round, stop_wheel, tea_plate,
+}
 
 with test_tabs
 
@@ -99,7 +101,7 @@ test "a cabinet that's erased from the browser doesn't come back" {
 test "a cabinet that shrinks under its last page shows the last that's left" {
   set_time_limit(2m)
 
-  trophy = Trophy { level: :tea, plate: plate_of(30, [3, 4, 7]), bursts: 1 }
+  trophy = Trophy { level: :tea, plate: tea_plate(), bursts: 1 }
   tab = open_tab("/")
   tab.store(:unsent, "progress", json.encode(Progress { trophies: List.filled(25, trophy) }))
   tab.click("Cabinet")

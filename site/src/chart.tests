@@ -1,5 +1,5 @@
 import test_tabs { BrowserTab, css }
-import ./samples { appraisal_after, fire_at, open_round, open_tea_plate, round_of }
+import ./samples { appraisal_after, counted, fire_at, fired, open_round, open_tea_plate, round_of }
 
 with test_tabs
 
@@ -58,9 +58,7 @@ test "once the speed is known, there's advice on a band that has always been a b
 
 // The rates that nearly divide 41 are 14, 20 and 21, and eight swallows are a blur at each.
 test "a rate that divides the speed isn't advised if the lamp has none" {
-  var round = round_of(:tea, 41, [2, 3, 8])
-  for rate in [14, 20, 21] { round.fire(rate) }
-  for band, count in [2, 3] { round.name_count(band, count) }
+  round = counted(fired(round_of(:tea, 41, [2, 3, 8]), [14, 20, 21]), [2, 3])
   expect open_round(round).texts(reasoning) == [
     "If your counts are right, only 41 fits. "
       + "No rate of this lamp divides it, so a band that's still a blur may take a few tries.",
@@ -68,10 +66,7 @@ test "a rate that divides the speed isn't advised if the lamp has none" {
 }
 
 test "turning the dial isn't advised if no rate would tell the speeds apart" {
-  var round = round_of(:charger, 66, [2, 6, 5, 10, 11])
-  for rate in [30, 18, 24] { round.fire(rate) }
-  round.name_count(0, 2)
-  tab = open_round(round)
+  tab = open_round(counted(fired(round_of(:charger, 66, [2, 6, 5, 10, 11]), [30, 18, 24]), [2]))
   expect tab.texts(possible) == ["42", "66", "78", "102", "114"]
   expect tab.texts(reasoning) == [
     "5 speeds fit. At 24 the bands you've counted can't tell them apart. "

@@ -1,10 +1,9 @@
-import ./samples { round_of }
+import ./samples { counted, fired, tea_round }
 
 fn speeds_left(round: Round) -> List<Speed> { possible_speeds(round.puzzle.level, gather(round)) }
 
 test "each counted band narrows the speeds" {
-  var round = round_of(:tea, 30, [3, 4, 7])
-  round.fire(24)
+  var round = fired(tea_round(), [24])
   expect speeds_left(round).size == 40
 
   // Four motifs freeze at 24 flashes a second when the speed is a multiple of 6.
@@ -17,17 +16,15 @@ test "each counted band narrows the speeds" {
 }
 
 test "a wrong count is taken at its word" {
-  var round = round_of(:tea, 30, [3, 4, 7])
-  round.fire(24)
+  var round = fired(tea_round(), [24])
   round.name_count(1, 5)
   expect speeds_left(round) == [24, 48]
 }
 
 test "with every rate tried, just the true speed is left" (level: Level, seed: Int) {
-  var round = Round(puzzle.deal(level, seed))
-  plate = copy round.puzzle.secret()
-  for rate in level.rates() { round.fire(rate) }
-  for i, band in plate.bands { round.name_count(i, band.count) }
+  dealt = puzzle.deal(level, seed)
+  plate = dealt.secret()
+  round = counted(fired(Round(dealt), level.rates()), plate.bands.map(band => band.count))
   expect speeds_left(round) == [plate.speed]
 }
 

@@ -1,7 +1,9 @@
 import json
 import test_tabs { BrowserTab, css, wait }
 import ./progress { Progress }
-import ./samples { answered, appraisal_after, open_round, round_of, stop_wheel, stopped, tune_to }
+import ./samples {
+  answered, appraisal_after, fired, open_round, round_of, stop_wheel, stopped, tea_round, tune_to,
+}
 import ./strobe { Count, Rate, Speed }
 
 with test_tabs
@@ -12,24 +14,18 @@ const differences = css(".differences p")
 const settled = "Your bursts settled the plate: every band showed, and no other speed fits."
 const unsettled = "Your bursts didn't settle the plate. "
 
-fn ordinary_after(bursts: [Rate]) -> Round {
-  var round = round_of(:tea, 30, [3, 4, 7])
-  for rate in bursts { round.fire(rate) }
-  round
-}
-
 fn open_stopped(round: Round, speed: Speed, counts: [Count] = [3, 4, 7]) -> BrowserTab {
   open_round(stopped(answered(round, speed, counts)))
 }
 
 test "a lucky answer keeps its stars, and its rival is named" {
-  tab = open_stopped(ordinary_after([24, 18]), 30)
+  tab = open_stopped(fired(tea_round(), [24, 18]), 30)
   expect tab.name_of(css(".stars")) == "3 of 3 stars"
   expect tab.texts(findings) == [unsettled + "One rival speed fits them just as well: 42."]
 }
 
 test "the ten slowest rivals are named, and the rest are counted" {
-  expect open_stopped(ordinary_after([]), 30).texts(findings) == [
+  expect open_stopped(tea_round(), 30).texts(findings) == [
     unsettled
       + "39 rival speeds fit them just as well: 20, 21, 22, 23, 24, 25, 26, 27, 28, 29 and 29 more. "
       + "The tulips, fish and swallows never showed.",
@@ -62,7 +58,7 @@ test "a miscount on a settled plate is traced to the burst that doubled the band
 
 // The tulips and swallows double at 20 and 12, and the tulips triple at 27. The fish do neither.
 test "each miscount is traced to the first burst that matches it, if any does" {
-  tab = open_stopped(ordinary_after([20, 27, 12]), 30, counts: [9, 8, 14])
+  tab = open_stopped(fired(tea_round(), [20, 27, 12]), 30, counts: [9, 8, 14])
   expect tab.texts(findings) == [
     settled,
     "The burst at 27 tripled the 3 tulips to 9.",
@@ -85,7 +81,7 @@ test "the rival plays beside the truth, at the lamp's lowest rate that tells the
 }
 
 test "of several rivals, the slowest is compared" {
-  expect open_stopped(ordinary_after([12]), 30).texts(labels) == ["True speed: 30", "Rival: 42"]
+  expect open_stopped(fired(tea_round(), [12]), 30).texts(labels) == ["True speed: 30", "Rival: 42"]
 }
 
 test "nothing is compared if the speed is right and has no rival" {
@@ -95,7 +91,7 @@ test "nothing is compared if the speed is right and has no rival" {
 }
 
 test "a wrong speed that fit every burst is compared, and the dial retunes both plates" {
-  tab = open_stopped(ordinary_after([24, 18]), 42)
+  tab = open_stopped(fired(tea_round(), [24, 18]), 42)
   expect tab.is_visible("The lamp fooled you")
   expect tab.texts(findings) == [unsettled + "One rival speed fits them just as well: 42."]
   expect tab.texts(labels) == ["True speed: 30", "Your answer: 42"]
@@ -109,7 +105,7 @@ test "a wrong speed that fit every burst is compared, and the dial retunes both 
 // A burst at 13 tells them apart too, but it was fired later.
 test "a wrong speed plays at the first burst that ruled it out" {
   bursts: List<Rate> = [24, 18, 13]
-  tab = open_stopped(ordinary_after(bursts[..each(2, 3)]), 54)
+  tab = open_stopped(fired(tea_round(), bursts[..each(2, 3)]), 54)
   expect tab.texts(labels) == ["True speed: 30", "Your answer: 54"]
   expect tab.texts(differences) == [
     "At 18 flashes a second, the fish and swallows differ.",
@@ -144,7 +140,7 @@ test "the two plates start at rest for someone who prefers less motion" {
 }
 
 test "the debrief starts over for a round that another tab has finished" {
-  tab = open_stopped(ordinary_after([24, 18]), 42)
+  tab = open_stopped(fired(tea_round(), [24, 18]), 42)
   next = stopped(answered(appraisal_after([12, 14, 28]), 30, [3, 4, 7]))
   tab.store(:unsent, "progress", json.encode(Progress { round: next }))
   expect tab.texts(css(".readout strong")) == ["23"]
@@ -154,8 +150,7 @@ test "a phone shows the verdict and both plates, and has room for all that diffe
   set_time_limit(2m)
 
   // All five bands differ, which takes the most words.
-  var round = round_of(:charger, 41, [2, 3, 5, 6, 8])
-  round.fire(20)
+  round = fired(round_of(:charger, 41, [2, 3, 5, 6, 8]), [20])
   tab = open_round(answered(round, 110, [2, 3, 5, 6, 8]))
   tab.resize(each(320, 390), 640)
   stop_wheel(tab)

@@ -1,8 +1,7 @@
 import test_tabs { BrowserTab, css, wait }
-import ./puzzle { Puzzle }
 import ./samples {
-  appraisal_after, colors_on_plate, fire_at, lamp_a, middle_of_band, open_round, plate_of, round_of,
-  solved_round,
+  appraisal_after, colors_on_plate, fire_at, middle_of_band, open_round, plate_of, round_of,
+  round_on, solved_round, tea_appraisal_lamp,
 }
 import ./strobe { Motion }
 
@@ -78,8 +77,8 @@ test "an appraisal doesn't let on whether a rival is left" with test_tabs {
   set_time_limit(3m)
 
   bursts: List<Rate> = [14, 28, 33]
-  twin = Puzzle.of(:tea, plate_of(58, [3, 5, 7]), lamp: lamp_a) else panic("the lamp isn't fit")
+  twin = round_on(:tea, plate_of(58, [3, 5, 7]), lamp: tea_appraisal_lamp)
   glances = investigate(open_round(appraisal_after([])), bursts)
-  other = open_round(Round(twin), browser: "other")
+  other = open_round(twin, browser: "other")
   for step, glance in investigate(other, bursts) { expect glance == glances[step] }
 }

@@ -1,8 +1,11 @@
 // Tabs share one saved round, which may change between the player's seeing it and their move.
 import json
 import test_tabs { BrowserTab, css, open_blank_tab, open_tab, wait }
-import ./samples { appraisal_after, fire_at, open_round, round_of, solved_round, tea_trophy }
 import ./progress { Trophy }
+import ./samples {
+  appraisal_after, fire_at, fired, open_round, round_of, solved_round, stopped, tea_round,
+  tea_trophy,
+}
 
 with test_tabs
 
@@ -40,12 +43,6 @@ test "two tabs can't both fire an appraisal's last burst" {
   expect tab.name_of(css("canvas")).starts_with("The plate at 28 flashes")
 }
 
-fn stopped_round() -> Round {
-  var round = solved_round(2)
-  round.stop()
-  round
-}
-
 fn use_control(tab: BrowserTab, control: Str) {
   if control.starts_with("Count") { tab.type(control, "9") } else { tab.click(control) }
 }
@@ -53,8 +50,7 @@ fn use_control(tab: BrowserTab, control: Str) {
 test "whatever is done in a tab that slept, it catches up and leaves the newer round alone" {
   set_time_limit(3m)
 
-  var next_plate = round_of(:tea, 31, [2, 4, 7])
-  next_plate.fire(17)
+  next_plate = fired(round_of(:tea, 31, [2, 4, 7]), [17])
   var new_answer = solved_round(3)
   new_answer.name_speed(50)
   newer = json.encode(Progress { round: each(next_plate, new_answer) })
@@ -67,11 +63,11 @@ test "whatever is done in a tab that slept, it catches up and leaves the newer r
     (solved_round(0), "Speed 22"),
     (solved_round(2), "Fire a burst"),
     (solved_round(2), "Watch 20 again"),
-    (round_of(:tea, 30, [3, 4, 7]), "Count of fish"),
+    (tea_round(), "Count of fish"),
     (solved_round(2), "Stop the wheel"),
-    (stopped_round(), "Spin another"),
-    (stopped_round(), "Respin this plate"),
-    (stopped_round(), "Move up to a dinner plate"),
+    (stopped(solved_round(2)), "Spin another"),
+    (stopped(solved_round(2)), "Respin this plate"),
+    (stopped(solved_round(2)), "Move up to a dinner plate"),
   ]
 
   tab = open_tab("/")
@@ -124,7 +120,7 @@ test "the earlier page's save opens whole, and play goes on from it" {
 
 test "a plate that the earlier page wins is kept, until this one makes its first move" {
   tab = open_earlier_save(Progress { round: solved_round(2) })
-  won = Progress { round: stopped_round(), trophies: [tea_trophy(30)] }
+  won = Progress { round: stopped(solved_round(2)), trophies: [tea_trophy(30)] }
   is_heard = each(true, false)
   tab.store(:local, "progress", json.encode(won), is_heard: is_heard)
   tab.click(if is_heard { "Spin another" } else { "Stop the wheel" })

@@ -1,21 +1,12 @@
 // These find every motif of every band in the canvas's pixels, as a player has to.
 import json
 import test_tabs { BrowserTab, wait }
-import ./level { Level }
 import ./plate { Motif, Plate, Ware }
 import ./progress { Progress }
-import ./puzzle { Puzzle }
-import ./round { Round }
-import ./samples { colors_on_plate, middle_of_band, open_round, plate_of }
+import ./samples { colors_on_plate, counted, fired, middle_of_band, open_round, plate_of, round_on }
 import ./strobe { Rate, Speed }
 
 with test_tabs
-
-fn after_burst(level: Level, plate: Plate, rate: Rate) -> Round {
-  var round = Round(Puzzle.of(level, plate) else panic("the sample isn't fair"))
-  round.fire(rate)
-  round
-}
 
 fn brightness(tab: BrowserTab, radius: F64, first: F64, count: Int) -> List<Int> {
   places = List.filled_by(count, i => first + F64(i) / F64(count))
@@ -48,7 +39,7 @@ fn crowded_plate() -> Plate { plate_of(110, [4, 7, 8, 11, 16]) }
 test "every ghost on a tripled charger stands alone, with 48 on the rim" {
   set_time_limit(2m)
 
-  tab = open_round(after_burst(:charger, crowded_plate(), 15))
+  tab = open_round(fired(round_on(:charger, crowded_plate()), [15]))
   expect count_motifs(tab, [12, 21, 24, 33, 48]) == [12, 21, 24, 33, 48]
 
   // Looking for half as many finds none, since there's a ghost in each gap.
@@ -59,14 +50,14 @@ test "each motif's 48 ghosts can be told apart on a phone" {
   set_time_limit(2m)
 
   var plate = crowded_plate()
-  tab = open_round(after_burst(:charger, plate, 15))
+  tab = open_round(fired(round_on(:charger, plate), [15]))
   tab.resize(390, 800, pixel_ratio: 2.0)
   wait(100ms)
   for shift in 0..7 {
     plate.ware = Ware.all[shift % 4]
     for band in 0..5 { plate.bands[band].motif = Motif.all[1 + (band + shift) % 7] }
     tab.store(:unsent, "progress", json.encode(Progress {
-      round: after_burst(:charger, plate, 15),
+      round: fired(round_on(:charger, plate), [15]),
     }))
 
     expect count_motifs(tab, [12, 0, 0, 0, 48]) == [12, 0, 0, 0, 48]
@@ -74,25 +65,23 @@ test "each motif's 48 ghosts can be told apart on a phone" {
 }
 
 test "frozen and doubled bands show side by side" {
-  tab = open_round(after_burst(:charger, crowded_plate(), 20))
+  tab = open_round(fired(round_on(:charger, crowded_plate()), [20]))
   expect count_motifs(tab, [4, 14, 8, 22, 16]) == [4, 14, 8, 22, 16]
 }
 
 test "a dinner plate's crawling bands are held where the wheel has turned them" {
   speed: Speed = each(71, 73)
-  tab = open_round(after_burst(:dinner, plate_of(speed, [2, 3, 5, 6]), 36))
+  tab = open_round(fired(round_on(:dinner, plate_of(speed, [2, 3, 5, 6])), [36]))
   expect count_motifs(tab, [2, 3, 5, 6], turns: F64(speed) * 45.0 / 36.0) == [2, 3, 5, 6]
 }
 
 test "a blurred band shows no motif, even beside one that crawls" {
-  tab = open_round(after_burst(:charger, crowded_plate(), 36))
+  tab = open_round(fired(round_on(:charger, crowded_plate()), [36]))
   expect count_motifs(tab, [4, 7, 8, 11, 16], turns: 110.0 * 45.0 / 36.0) == [0, 0, 0, 0, 16]
 }
 
 test "each band's pins go round that band" {
-  var round = after_burst(:charger, crowded_plate(), 20)
-  for band, count in [1, 2, 3, 4, 6] { round.name_count(band, count) }
-  tab = open_round(round)
+  tab = open_round(counted(fired(round_on(:charger, crowded_plate()), [20]), [1, 2, 3, 4, 6]))
 
   twelfths = List.filled_by(12, i => F64(i) / 12.0)
   pins = List.filled_by(5, band => {
@@ -106,7 +95,7 @@ test "each band's pins go round that band" {
 test "a held picture's wakes trail behind the way that a band crawled" {
   // After 45 flashes, the two tulips are a quarter of a turn from the top.
   (speed, trailing) = each((Speed(73), -0.13), (Speed(71), 0.13))
-  tab = open_round(after_burst(:dinner, plate_of(speed, [2, 3, 5, 6]), 36))
+  tab = open_round(fired(round_on(:dinner, plate_of(speed, [2, 3, 5, 6])), [36]))
   colors = colors_on_plate(tab, middle_of_band(0, 4), [0.25 + trailing, 0.25 - trailing])
   expect colors[0].r + 15 < colors[1].r
 }

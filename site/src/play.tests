@@ -1,6 +1,7 @@
 import test_tabs { css, open_tab, wait }
 import ./samples {
-  answered, appraisal_after, fire_at, open_round, open_tea_plate, round_of, stop_wheel, tune_to,
+  answered, appraisal_after, fire_at, fired, open_round, open_tea_plate, round_of, stop_wheel,
+  tea_round, tune_to,
 }
 
 with test_tabs
@@ -169,8 +170,7 @@ test "a charger's notebook shows its last band on a tablet" {
 
 // The table has no pager, so a burst beyond its first page would be out of reach.
 test "the notebook has room for every rate of the lamp" {
-  var round = round_of(:tea, 30, [3, 4, 7])
-  for rate in Level.tea.rates() { round.fire(rate) }
+  round = fired(tea_round(), Level.tea.rates())
   expect open_round(round).count(entries) == Level.tea.rates().size
 }
 

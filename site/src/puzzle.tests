@@ -1,4 +1,4 @@
-import ./samples { plate_of }
+import ./samples { plate_of, tea_plate }
 
 fn evidence(level: Level, of: Plate) -> List<plate.Sighting> {
   level.rates().flat_map(rate => List.filled_by(of.bands.size, band => of.sighting(band, rate)))
@@ -38,7 +38,7 @@ test "a plate is refused if it has only one or two bands" {
 }
 
 test "a plate is refused if two of its bands share a motif" {
-  var painted = plate_of(30, [3, 4, 7])
+  var painted = tea_plate()
   expect Puzzle.of(:tea, painted) is not none
   painted.bands[2].motif = :tulip
   expect Puzzle.of(:tea, painted) is none

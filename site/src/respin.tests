@@ -3,11 +3,9 @@ import json
 import test_tabs { BrowserTab, css, open_tab, wait }
 import ./plate { Plate }
 import ./progress { Progress }
-import ./puzzle { Puzzle }
-import ./round { Round }
 import ./samples {
-  answered, appraisal_after, fire_at, lamp_a, one_speed_appraisal, open_round, plate_of,
-  solved_round, stop_wheel, stopped,
+  answered, appraisal_after, fire_at, one_speed_appraisal, open_round, plate_of, round_on,
+  solved_round, stop_wheel, stopped, tea_appraisal_lamp, tea_plate,
 }
 import ./strobe { Speed }
 
@@ -46,8 +44,8 @@ fn open_respun_at(speed: Speed) -> BrowserTab {
 }
 
 test "a lost plate is respun with its true counts, and nothing else written down" {
-  painted = Plate { ..plate_of(30, [3, 4, 7]), ware: :imari }
-  tab = open_round(answered(Round(Puzzle.of(:tea, painted) else panic("unfair")), 30, [6, 4, 7]))
+  painted = Plate { ..tea_plate(), ware: :imari }
+  tab = open_round(answered(round_on(:tea, painted), 30, [6, 4, 7]))
   fire_at(tab, 24)
   expect not tab.is_visible(respin)
   stop_wheel(tab)
@@ -140,7 +138,7 @@ test "a count that's changed can lose a respin, and a fresh plate has no counts"
 test "a saucer is respun with its moon" {
   var painted = plate_of(20, [1, 4, 7])
   painted.bands[0].motif = :moon
-  tab = open_round(answered(Round(Puzzle.of(:saucer, painted) else panic("unfair")), 20, [1, 4, 7]))
+  tab = open_round(answered(round_on(:saucer, painted), 20, [1, 4, 7]))
   stop_wheel(tab)
   tab.click(respin)
   expect tab.texts(switches) == ["Saucer", "Ordinary"]
@@ -153,7 +151,7 @@ test "a respun appraisal has its lamp and three bursts, and its bands still have
   tab.click(respin)
   tab.reload()
   expect tab.texts(switches) == ["Tea plate", "Appraisal"] and counts(tab) == ["3", "4", "7"]
-  expect tab.texts(css(".notches span")) == lamp_a.map(rate => "{rate}")
+  expect tab.texts(css(".notches span")) == tea_appraisal_lamp.map(rate => "{rate}")
   expect tab.texts(css(".brake strong, .unseen"))
     == ["3 bursts left", "The tulips, fish and swallows haven't shown."]
 

@@ -2,16 +2,16 @@ import ./level { Level }
 import ./model
 import ./plate { Plate }
 import ./puzzle { Kind }
-import ./samples { answered, appraisal_after, one_speed_appraisal, round_of, stopped }
+import ./samples {
+  answered, appraisal_after, fired, one_speed_appraisal, round_of, stopped, tea_round,
+}
 
 test "a burst is counted once, and only at a rate that the lamp has" {
-  var round = round_of(:tea, 30, [3, 4, 7])
-  for rate in [24, 12, 24, 37, 11] { round.fire(rate) }
-  expect round.bursts == [24, 12]
+  expect fired(tea_round(), [24, 12, 24, 37, 11]).bursts == [24, 12]
 }
 
 test "the wheel stops only for a whole answer, which is then final" {
-  var round = round_of(:tea, 30, [3, 4, 7])
+  var round = tea_round()
   round.name_speed(30)
   round.name_count(0, 3)
   round.name_count(1, 4)
@@ -25,9 +25,7 @@ test "the wheel stops only for a whole answer, which is then final" {
 }
 
 test "a right answer wins once the wheel has stopped" {
-  var round = round_of(:tea, 30, [3, 4, 7])
-  round.name_speed(30)
-  for band, count in [3, 4, 7] { round.name_count(band, count) }
+  var round = answered(tea_round(), 30, [3, 4, 7])
   expect not round.is_won()
   round.stop()
   expect round.is_won()
@@ -40,8 +38,7 @@ test "an appraisal allows three bursts, at the rates of its own lamp" {
 }
 
 test "a lucky guess never wins an appraisal" {
-  var round = answered(appraisal_after([]), 30, [3, 4, 7])
-  round.stop()
+  round = stopped(answered(appraisal_after([]), 30, [3, 4, 7]))
   expect round.is_right() and not round.is_won()
 }
 
@@ -56,7 +53,7 @@ fn respin_speeds(round: Round) -> List<Speed> {
 }
 
 test "a plate has no respins until the wheel stops, and then one at each other speed" {
-  round = answered(round_of(:tea, 30, [3, 4, 7]), 30, [3, 4, 7])
+  round = answered(tea_round(), 30, [3, 4, 7])
   expect round.respins().is_empty()
   expect respin_speeds(stopped(round)) == Level.tea.speeds().filter(speed => speed != 30)
 }
@@ -76,9 +73,7 @@ test "a respin changes only the speed, and has the speeds that the model has" {
 
   dealt = puzzle.deal(each(Level.all), each(0..3), kind: each(Kind.all))
   plate = dealt.secret()
-  var round = Round(dealt)
-  round.fire(dealt.rates()[0])
-  round = lost(round)
+  round = lost(fired(Round(dealt), [dealt.rates()[0]]))
   expect respin_speeds(round)
     == model.respin_speeds(dealt.level, plate, dealt.rates(), round.is_appraisal())
 

@@ -17,28 +17,29 @@ pub fn plate_of(speed: Speed, counts: [Count]) -> Plate {
   }
 }
 
+// With a lamp, it's an appraisal.
+pub fn round_on(level: Level, plate: Plate, lamp: List<Rate>? = none) -> Round {
+  Round(Puzzle.of(level, plate, lamp: lamp) else panic("the sample can't be dealt"))
+}
+
 pub fn round_of(level: Level, speed: Speed, counts: [Count]) -> Round {
-  Round(Puzzle.of(level, plate_of(speed, counts)) else panic("the sample isn't fair"))
+  round_on(level, plate_of(speed, counts))
 }
 
-pub fn tea_trophy(speed: Speed) -> Trophy {
-  Trophy { level: :tea, plate: plate_of(speed, [3, 4, 7]), bursts: 2 }
-}
-
-pub const lamp_a: List<Rate> = [12, 14, 23, 25, 27, 28, 33, 34]
-
-// An appraisal of the tea plate under that lamp.
-pub fn appraisal_after(bursts: [Rate]) -> Round {
-  dealt = Puzzle.of(:tea, plate_of(30, [3, 4, 7]), lamp: lamp_a) else panic("the lamp isn't fit")
-  var round = Round(dealt)
+pub fn fired(take round: Round, bursts: [Rate]) -> Round {
   for rate in bursts { round.fire(rate) }
   round
 }
 
-pub fn answered(take round: Round, speed: Speed, counts: [Count]) -> Round {
+// The counts start from the center, and may stop short of the rim.
+pub fn counted(take round: Round, counts: [Count]) -> Round {
   for band, count in counts { round.name_count(band, count) }
-  round.name_speed(speed)
   round
+}
+
+pub fn answered(take round: Round, speed: Speed, counts: [Count]) -> Round {
+  round.name_speed(speed)
+  counted(round, counts)
 }
 
 pub fn stopped(take round: Round) -> Round {
@@ -46,10 +47,29 @@ pub fn stopped(take round: Round) -> Round {
   round
 }
 
+// Most tests play this plate, which has 3 tulips, 4 fish and 7 swallows, at 30 turns a second.
+pub fn tea_plate() -> Plate { plate_of(30, [3, 4, 7]) }
+
+pub fn tea_round() -> Round { round_on(:tea, tea_plate()) }
+
+// The tea plate after this many bursts, from 20 up, with the right answer written down.
+pub fn solved_round(bursts: Size) -> Round {
+  answered(fired(tea_round(), List.filled_by(bursts, i => Rate(20 + i))), 30, [3, 4, 7])
+}
+
+pub const tea_appraisal_lamp: List<Rate> = [12, 14, 23, 25, 27, 28, 33, 34]
+
+pub fn appraisal_after(bursts: [Rate]) -> Round {
+  fired(round_on(:tea, tea_plate(), lamp: tea_appraisal_lamp), bursts)
+}
+
 // A rare appraisal, whose lamp suits its saucer at no other speed.
 pub fn one_speed_appraisal() -> Round {
-  lamp: List<Rate> = [12, 16, 18, 23, 25, 29, 32, 35]
-  Round(Puzzle.of(:saucer, plate_of(19, [1, 4, 8]), lamp: lamp) else panic("the lamp isn't fit"))
+  round_on(:saucer, plate_of(19, [1, 4, 8]), lamp: [12, 16, 18, 23, 25, 29, 32, 35])
+}
+
+pub fn tea_trophy(speed: Speed) -> Trophy {
+  Trophy { level: :tea, plate: plate_of(speed, [3, 4, 7]), bursts: 2 }
 }
 
 pub fn open_round(take round: Round, browser: Str = "tab") -> BrowserTab {
@@ -59,8 +79,7 @@ pub fn open_round(take round: Round, browser: Str = "tab") -> BrowserTab {
   tab
 }
 
-// Most page tests play this plate, which has 3 tulips, 4 fish and 7 swallows, at 30 turns a second.
-pub fn open_tea_plate() -> BrowserTab { open_round(round_of(:tea, 30, [3, 4, 7])) }
+pub fn open_tea_plate() -> BrowserTab { open_round(tea_round()) }
 
 pub fn tune_to(tab: BrowserTab, rate: Rate) {
   notch = tab.texts(css(".notches span")).find("{rate}") else panic("the dial has no such rate")
@@ -70,13 +89,6 @@ pub fn tune_to(tab: BrowserTab, rate: Rate) {
 pub fn fire_at(tab: BrowserTab, rate: Rate) {
   tune_to(tab, rate)
   tab.click("Fire a burst")
-}
-
-// The tea plate after this many bursts, with the right answer written down.
-pub fn solved_round(bursts: Int) -> Round {
-  var round = round_of(:tea, 30, [3, 4, 7])
-  for rate in 20..20 + bursts { round.fire(rate) }
-  answered(round, 30, [3, 4, 7])
 }
 
 pub fn stop_wheel(tab: BrowserTab) {

@@ -1,8 +1,6 @@
 import ./model
 import ./puzzle
-import ./samples { plate_of }
-
-fn tea_plate() -> Plate { plate_of(30, [3, 4, 7]) }
+import ./samples { tea_plate }
 
 test "a rival leaves the plate unsettled, though every band has shown" {
   expect rivals(:tea, tea_plate(), [12, 14, 28]) == [54]
@@ -23,7 +21,7 @@ test "before any burst, each other speed on the level is a rival, from the slowe
 test "settling agrees with the model" (level: Level, seed: Int, notches: (u8, u8, u8)) {
   plate = copy puzzle.deal(level, seed).secret()
   bursts = [notches.0, notches.1, notches.2].map(notch => Rate(12 + notch % 25))
-  for fired in 0..=3 {
-    expect settles(level, plate, bursts[..fired]) == model.settles(level, plate, bursts[..fired])
+  for size in 0..=3 {
+    expect settles(level, plate, bursts[..size]) == model.settles(level, plate, bursts[..size])
   }
 }

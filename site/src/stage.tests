@@ -3,7 +3,8 @@ import json
 import test_tabs { BrowserTab, TestColor, css, wait }
 import ./progress { Progress }
 import ./samples {
-  colors_on_plate, fire_at, open_round, open_tea_plate, round_of, solved_round, stop_wheel,
+  colors_on_plate, fire_at, fired, open_round, open_tea_plate, round_of, solved_round, stop_wheel,
+  tea_round,
 }
 
 with test_tabs
@@ -101,8 +102,7 @@ test "a burst that's cut short doesn't change which flash is held of the next pl
   stop_wheel(tab)
 
   // Another tab deals a plate and fires at it. After 45 steps of 10°, a fish is at 90°.
-  var round = round_of(:tea, 37, [2, 3, 7])
-  round.fire(36)
+  round = fired(round_of(:tea, 37, [2, 3, 7]), [36])
   tab.store(:unsent, "progress", json.encode(Progress { round }))
   expect tab.has_text(css(".caption"), "Last flash, held")
   expect paint_at(tab, [20, 90]) == ["bare", "solid"]
@@ -138,9 +138,7 @@ test "a burst waits while its tab is hidden" {
 }
 
 test "the picture is painted again for a smaller, sharper screen" {
-  var round = round_of(:tea, 30, [3, 4, 7])
-  round.fire(24)
-  tab = open_round(round)
+  tab = open_round(fired(tea_round(), [24]))
   tab.resize(390, 800, pixel_ratio: 2.0)
   wait(100ms)
   expect tab.attribute(canvas, "width") == "{(tab.bounding_box(canvas).width * 2.0).to_fixed(0)}"
