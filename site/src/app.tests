@@ -1,5 +1,6 @@
 import test_tabs { css }
-import ./samples { answered, fired, open_round, round_of, solved_round, stop_wheel }
+import ./samples { answered, fired, round_of, solved_round }
+import ./steps { open_round, stop_wheel }
 
 test "random steps never break the page" with test_tabs {
   set_time_limit(3m)

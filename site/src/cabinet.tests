@@ -1,9 +1,7 @@
-import json
 import test_tabs { css, open_tab }
 import ./progress { Progress }
-import ./samples {
-  answered, appraisal_after, open_round, plate_of, solved_round, stop_wheel, tea_plate,
-}
+import ./samples { answered, appraisal_after, plate_of, save_of, solved_round, tea_plate }
+import ./steps { open_round, put_save, reopen_on, stop_wheel, stored_save, totals, unread_copy }
 
 with test_tabs
 
@@ -12,8 +10,7 @@ test "a solved plate is kept once, even if the page is reloaded while the wheel 
   tab.click("Stop the wheel")
   tab.reload()
   tab.click("Spin another")
-  tab.click("Cabinet")
-  expect tab.texts(css(".totals")) == ["1 plate, 2 stars, 0 seals"]
+  expect totals(tab) == "1 plate, 2 stars, 0 seals"
   expect tab.texts(css(".shelves li")) == ["Delft tea plate 30 turns a second, 4 bursts"]
   expect tab.count(css(".shelves .earned")) == 2
   expect tab.name_of(css("canvas")) == "3 tulips, 4 fish, 7 swallows"
@@ -22,20 +19,15 @@ test "a solved plate is kept once, even if the page is reloaded while the wheel 
 test "a plate that's solved in one of two tabs joins the older ones, once" {
   older = Trophy { level: :saucer, plate: plate_of(17, [1, 4, 9]), bursts: 6 }
   tab = open_tab("/")
-  tab.store(:unsent, "progress", json.encode(Progress {
-    round: solved_round(2),
-    trophies: [older],
-  }))
-
+  put_save(tab, save_of(solved_round(2), trophies: [older]))
   tab.click("Play")
-  before = tab.stored(:unsent, "progress")
+  before = stored_save(tab)
   tab.click("Stop the wheel")
-  after = tab.stored(:unsent, "progress")
+  after = stored_save(tab)
 
   // This tab was asleep, and hasn't heard that the wheel was stopped.
-  tab.store(:unsent, "progress", before)
-  tab.reload()
-  tab.store(:unsent, "progress", after, is_heard: false)
+  reopen_on(tab, before)
+  put_save(tab, after, is_heard: false)
   tab.click("Stop the wheel")
   tab.click("Cabinet")
   expect tab.texts(css(".shelves li"))
@@ -46,8 +38,7 @@ test "a plate that fooled the player isn't kept" {
   tab = open_round(solved_round(1))
   tab.click("Speed 50")
   stop_wheel(tab)
-  tab.click("Cabinet")
-  expect tab.texts(css(".totals")) == ["0 plates, 0 stars, 0 seals"]
+  expect totals(tab) == "0 plates, 0 stars, 0 seals"
   tab.click("Go to the wheel")
   expect tab.is_visible("Spin another")
 }
@@ -60,9 +51,8 @@ test "the oldest of thirteen plates is on a second page" {
   })
 
   tab = open_tab("/")
-  tab.store(:unsent, "progress", json.encode(Progress { trophies }))
-  tab.click("Cabinet")
-  expect tab.texts(css(".totals")) == ["13 plates, 21 stars, 0 seals"]
+  put_save(tab, save_of(none, trophies: trophies))
+  expect totals(tab) == "13 plates, 21 stars, 0 seals"
   expect tab.count(css(".shelves li")) == 12
   tab.click(css("nav button", text: "2"))
   expect tab.texts(css(".shelves li")) == ["Delft tea plate 20 turns a second, 1 burst"]
@@ -71,8 +61,8 @@ test "the oldest of thirteen plates is on a second page" {
 test "the cabinet outlives a saved round that can't be read" {
   tab = open_round(solved_round(2))
   stop_wheel(tab)
-  damaged = (tab.stored(:unsent, "progress") else "").replace("[20,21]", "[20,37]")
-  tab.store(:unsent, "progress", damaged)
+  damaged = stored_save(tab).replace("[20,21]", "[20,37]")
+  put_save(tab, damaged)
 
   // Either way, a new plate is saved over the damage.
   if each(true, false) {
@@ -84,9 +74,8 @@ test "the cabinet outlives a saved round that can't be read" {
 
   tab.reload()
   expect tab.is_visible("Fire a burst")
-  tab.click("Cabinet")
-  expect tab.texts(css(".totals")) == ["1 plate, 3 stars, 0 seals"]
-  expect tab.stored(:unsent, "progress.unread") == damaged
+  expect totals(tab) == "1 plate, 3 stars, 0 seals"
+  expect unread_copy(tab) == damaged
 }
 
 test "a cabinet that's erased from the browser doesn't come back" {
@@ -94,7 +83,7 @@ test "a cabinet that's erased from the browser doesn't come back" {
   stop_wheel(tab)
   tab.reload()
   tab.click("Cabinet")
-  tab.store(:unsent, "progress", none)
+  put_save(tab, none)
   expect tab.texts(css(".totals")) == ["0 plates, 0 stars, 0 seals"]
 }
 
@@ -103,11 +92,11 @@ test "a cabinet that shrinks under its last page shows the last that's left" {
 
   trophy = Trophy { level: :tea, plate: tea_plate(), bursts: 1 }
   tab = open_tab("/")
-  tab.store(:unsent, "progress", json.encode(Progress { trophies: List.filled(25, trophy) }))
+  put_save(tab, save_of(none, trophies: List.filled(25, trophy)))
   tab.click("Cabinet")
   tab.click(css("nav button", text: "3"))
   for (kept, shown) in [(24, 12), (13, 1), (12, 12), (0, 0), (1, 1)] {
-    tab.store(:unsent, "progress", json.encode(Progress { trophies: List.filled(kept, trophy) }))
+    put_save(tab, save_of(none, trophies: List.filled(kept, trophy)))
     expect tab.count(css(".shelves li")) == shown
   }
 }
@@ -119,8 +108,7 @@ test "a proved plate is kept with a seal, and no stars" {
   expect tab.count(css(".seal")) == 1 and tab.count(css(".stars")) == 0
 
   tab.reload()
-  tab.click("Cabinet")
-  expect tab.texts(css(".totals")) == ["1 plate, 0 stars, 1 seal"]
+  expect totals(tab) == "1 plate, 0 stars, 1 seal"
   expect tab.texts(css(".shelves li")) == ["Delft tea plate 30 turns a second, 2 bursts"]
   expect tab.name_of(css(".seal")) == "Gold seal" and tab.count(css(".stars")) == 0
 }
@@ -135,6 +123,5 @@ test "an appraisal that's unsettled or wrong isn't kept" {
   stop_wheel(tab)
   expect tab.texts(css("h2")) == [verdict] and tab.count(css(".seal, .stars")) == 0
   expect not tab.is_visible("Move up to a dinner plate")
-  tab.click("Cabinet")
-  expect tab.texts(css(".totals")) == ["0 plates, 0 stars, 0 seals"]
+  expect totals(tab) == "0 plates, 0 stars, 0 seals"
 }

@@ -1,9 +1,9 @@
 import test_tabs { BrowserTab, css }
-import ./samples { appraisal_after, counted, fire_at, fired, open_round, open_tea_plate, round_of }
+import ./samples { appraisal_after, counted, fired, round_of }
+import ./steps { fire_at, open_round, open_tea_plate, possible }
 
 with test_tabs
 
-const possible = css(".chart .possible")
 const reasoning = css(".reasoning p")
 
 // Four fish that freeze at 24 flashes a second leave the multiples of 6.

@@ -1,5 +1,5 @@
 import test_tabs { css }
-import ./samples { fire_at, open_tea_plate }
+import ./steps { fire_at, open_tea_plate }
 
 with test_tabs
 

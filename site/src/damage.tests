@@ -1,19 +1,19 @@
 // What the player is told when some of a save can't be read.
-import json
 import test_tabs { BrowserTab, css, open_blank_tab, open_tab }
-import ./progress { Progress }
-import ./samples { fire_at, solved_round, tea_trophy }
+import ./samples { save_of, solved_round, tea_trophy }
+import ./steps {
+  fire_at, notices, open_older_save, open_save, put_save, reopen_on, stored_save, totals,
+}
 
 with test_tabs
 
-const notices = css(".damage p")
 const download = "Download the damaged save"
 const whole_save_lost = "Your save couldn't be read, so the whole save was left out."
 const plate_lost = "Your save was damaged, and 1 plate was left out."
 const round_lost = "Your save was damaged, and the round was left out."
 
 fn sound_save() -> Text {
-  json.encode(Progress { round: solved_round(2), trophies: [tea_trophy(22), tea_trophy(23)] })
+  save_of(solved_round(2), trophies: [tea_trophy(22), tea_trophy(23)])
 }
 
 fn cut_save() -> Text { sound_save().first_bytes(sound_save().size - 9) }
@@ -22,25 +22,11 @@ fn without_speed(save: Str, speed: Int) -> Text {
   save.replace(`{"speed":` + "{speed}", `{"speed":"x"`)
 }
 
-fn reopen_on(tab: BrowserTab, save: Str) {
-  tab.store(:unsent, "progress", save, is_heard: false)
-  tab.reload()
-}
-
-fn totals(tab: BrowserTab) -> Text {
-  tab.click("Cabinet")
-  tab.texts(css(".totals")).join("")
-}
-
 test "a save that's cut short gets a notice on every screen, until that's dismissed" {
   set_time_limit(2m)
 
-  tab = open_blank_tab()
-  is_from_earlier_page = each(true, false)
-  if is_from_earlier_page { tab.store(:local, "progress", cut_save()) }
-  tab.visit("/")
-  if not is_from_earlier_page { reopen_on(tab, cut_save()) }
-
+  is_older = each(true, false)
+  tab = if is_older { open_older_save(cut_save()) } else { open_save(cut_save()) }
   expect tab.texts(notices) == [whole_save_lost]
   expect totals(tab) == "0 plates, 0 stars, 0 seals" and tab.texts(notices) == [whole_save_lost]
   tab.click("Play")
@@ -89,7 +75,7 @@ test "wherever a save is spoiled, and however the page meets it, the player is t
     reopen_on(tab, sound)
     expect tab.texts(notices) == []
     spoiled = "{sound[..at]}?{sound[at + 1..]}"
-    tab.store(:unsent, "progress", spoiled, is_heard: meeting == "from another tab")
+    put_save(tab, spoiled, is_heard: meeting == "from another tab")
     if meeting == "on opening" { tab.reload() }
     if meeting != "after sleeping" { expect tab.count(notices) == 1 }
 
@@ -109,7 +95,7 @@ test "a notice names the round and the plates together, and each damaged save ha
   both_lost = "Your save was damaged, and the round and 2 plates were left out."
   reopen_on(tab, first)
   tab.click("Play")
-  second = (tab.stored(:unsent, "progress") else "").replace(`"trophies":[]`, `"trophies":7`)
+  second = stored_save(tab).replace(`"trophies":[]`, `"trophies":7`)
   reopen_on(tab, second)
   cabinet_lost = "Your save was damaged, and every plate was left out."
   expect tab.texts(notices) == [both_lost, cabinet_lost]
@@ -122,9 +108,8 @@ test "a notice names the round and the plates together, and each damaged save ha
 }
 
 test "an open tab keeps what it had, and one dismissal does for every tab" {
-  tab = open_tab("/")
-  reopen_on(tab, sound_save())
-  tab.store(:unsent, "progress", cut_save())
+  tab = open_save(sound_save())
+  put_save(tab, cut_save())
   other = open_tab("/")
   expect other.texts(notices) == [whole_save_lost]
   expect tab.texts(notices) == [
@@ -137,8 +122,7 @@ test "an open tab keeps what it had, and one dismissal does for every tab" {
 }
 
 test "when nothing can be saved, the damaged text stays where it is, and the notice comes back" {
-  tab = open_tab("/")
-  reopen_on(tab, cut_save())
+  tab = open_save(cut_save())
   tab.set_storage_full(true)
   tab.click("Play")
   fire_at(tab, 20)
@@ -151,8 +135,7 @@ test "when nothing can be saved, the damaged text stays where it is, and the not
 
 test "the download is exact, whatever the save had turned into" {
   text = each("", "\u{feff}é\u{0}\r\n\"\\ 🍵 <b>")
-  tab = open_tab("/")
-  reopen_on(tab, text)
+  tab = open_save(text)
   tab.click("Play")
   tab.reload()
   tab.click(download)

@@ -1,9 +1,6 @@
-import json
 import test_tabs { BrowserTab, css, wait }
-import ./progress { Progress }
-import ./samples {
-  answered, appraisal_after, fired, open_round, round_of, stop_wheel, stopped, tea_round, tune_to,
-}
+import ./samples { answered, appraisal_after, fired, round_of, save_of, stopped, tea_round }
+import ./steps { notches, open_round, put_save, stop_wheel, tune_to }
 import ./strobe { Count, Rate, Speed }
 
 with test_tabs
@@ -77,7 +74,7 @@ test "the rival plays beside the truth, at the lamp's lowest rate that tells the
   expect tab.name_of(css("figure:last-child canvas"))
     == "The plate at 23 flashes a second. Tulips: forward at pace 1, 3 showing. "
       + "Fish: blurred. Swallows: blurred."
-  expect tab.count(css(".notches span")) == 8
+  expect tab.count(notches) == 8
 }
 
 test "of several rivals, the slowest is compared" {
@@ -142,7 +139,7 @@ test "the two plates start at rest for someone who prefers less motion" {
 test "the debrief starts over for a round that another tab has finished" {
   tab = open_stopped(fired(tea_round(), [24, 18]), 42)
   next = stopped(answered(appraisal_after([12, 14, 28]), 30, [3, 4, 7]))
-  tab.store(:unsent, "progress", json.encode(Progress { round: next }))
+  put_save(tab, save_of(next))
   expect tab.texts(css(".readout strong")) == ["23"]
 }
 

@@ -1,8 +1,6 @@
 import test_tabs { BrowserTab, css, wait }
-import ./samples {
-  appraisal_after, colors_on_plate, fire_at, middle_of_band, open_round, plate_of, round_of,
-  round_on, solved_round, tea_appraisal_lamp,
-}
+import ./samples { appraisal_after, plate_of, round_of, round_on, solved_round, tea_appraisal_lamp }
+import ./steps { colors_on_plate, fire_at, middle_of_band, open_round }
 import ./strobe { Motion }
 
 test "a rate that hasn't been paid for shows nothing, even once the answer is right" {

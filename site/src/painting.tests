@@ -1,9 +1,8 @@
 // These find every motif of every band in the canvas's pixels, as a player has to.
-import json
 import test_tabs { BrowserTab, wait }
 import ./plate { Motif, Plate, Ware }
-import ./progress { Progress }
-import ./samples { colors_on_plate, counted, fired, middle_of_band, open_round, plate_of, round_on }
+import ./samples { counted, fired, plate_of, round_on, save_of }
+import ./steps { colors_on_plate, middle_of_band, open_round, put_save }
 import ./strobe { Rate, Speed }
 
 with test_tabs
@@ -56,10 +55,7 @@ test "each motif's 48 ghosts can be told apart on a phone" {
   for shift in 0..7 {
     plate.ware = Ware.all[shift % 4]
     for band in 0..5 { plate.bands[band].motif = Motif.all[1 + (band + shift) % 7] }
-    tab.store(:unsent, "progress", json.encode(Progress {
-      round: fired(round_on(:charger, plate), [15]),
-    }))
-
+    put_save(tab, save_of(fired(round_on(:charger, plate), [15])))
     expect count_motifs(tab, [12, 0, 0, 0, 48]) == [12, 0, 0, 0, 48]
   }
 }

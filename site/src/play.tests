@@ -1,15 +1,14 @@
 import test_tabs { css, open_tab, wait }
-import ./samples {
-  answered, appraisal_after, fire_at, fired, open_round, open_tea_plate, round_of, stop_wheel,
-  tea_round, tune_to,
+import ./samples { answered, appraisal_after, fired, round_of, tea_round }
+import ./steps {
+  entries, fire_at, notches, open_round, open_tea_plate, put_save, stop_wheel, stored_save,
+  switches, tune_to,
 }
 
 with test_tabs
 
-const entries = css(".notebook tr:has(.seen)")
-const notches = css(".notches span")
 const landmarks = css(".desk h3, .desk .spread > button")
-const steps: List<Text> = ["Count each band", "Name the speed in turns a second", "Notebook"]
+const headings: List<Text> = ["Count each band", "Name the speed in turns a second", "Notebook"]
 const spinning = "The plate, spinning too fast to see"
 
 test "a newcomer goes from the lesson to a spinning saucer" {
@@ -85,8 +84,7 @@ test "a plate that another tab deals isn't lit by this tab's burst" {
 
 test "a saved plate that isn't fair is replaced" {
   tab = open_tea_plate()
-  saved = tab.stored(:unsent, "progress") else ""
-  tab.store(:unsent, "progress", saved.replace(`"speed":30`, `"speed":130`))
+  put_save(tab, stored_save(tab).replace(`"speed":30`, `"speed":130`))
   expect tab.is_visible("Tulips")  // An open tab keeps the last plate that it could read.
   tab.reload()
   tab.click("Play")
@@ -95,8 +93,7 @@ test "a saved plate that isn't fair is replaced" {
 
 test "a saved plate with two bands of one count is replaced" {
   tab = open_tea_plate()
-  saved = tab.stored(:unsent, "progress") else ""
-  tab.store(:unsent, "progress", saved.replace(`"count":3`, `"count":4`))
+  put_save(tab, stored_save(tab).replace(`"count":3`, `"count":4`))
   tab.reload()
   tab.click("Play")
   expect tab.attribute("Saucer", "aria-pressed") == "true"
@@ -133,11 +130,11 @@ test "on a phone the counts come straight after the dial, and the switches still
   dial = tab.bounding_box(css(".dial"))
   gap = tab.bounding_box(css("h3", text: "Count each band")).y - (dial.y + dial.height)
   expect 0.0 <= gap <= 24.0
-  expect tab.texts(landmarks) == steps + ["New plate"]
+  expect tab.texts(landmarks) == headings + ["New plate"]
 
   tab.click("Charger")
   tab.click("Appraisal")
-  expect tab.texts(css(".segmented [aria-pressed=true]")) == ["Charger", "Appraisal"]
+  expect tab.texts(switches) == ["Charger", "Appraisal"]
   lamp = tab.texts(notches)
   tab.click("Fire a burst")
   tab.click("New plate")
@@ -150,14 +147,14 @@ test "on a phone the counts come straight after the dial, and the switches still
 test "the switches head the desk beside the wheel, and can move while their question is up" {
   tab = open_tea_plate()
   tab.resize(896, 400)
-  expect tab.texts(landmarks) == ["New plate"] + steps
+  expect tab.texts(landmarks) == ["New plate"] + headings
   fire_at(tab, 20)
   tab.click("Saucer")
 
   tab.resize(895, 400)
   tab.click("Leave it")
   expect tab.attribute("Saucer", "aria-pressed") == "true"
-  expect tab.texts(landmarks) == steps + ["New plate"]
+  expect tab.texts(landmarks) == headings + ["New plate"]
 }
 
 test "a charger's notebook shows its last band on a tablet" {
@@ -185,7 +182,7 @@ test "switching to an appraisal or back deals afresh, and asks first if a burst 
   tab.click("Appraisal")
   tab.click("Leave it")
   expect tab.count(entries) == 0 and tab.count(notches) == 8 and tab.count(css(".stars")) == 0
-  expect tab.texts(css(".segmented [aria-pressed=true]")) == ["Tea plate", "Appraisal"]
+  expect tab.texts(switches) == ["Tea plate", "Appraisal"]
 
   tab.click("Ordinary")
   expect tab.count(notches) == 25 and tab.count(css(".stars")) == 1

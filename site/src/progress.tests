@@ -1,5 +1,6 @@
 import test_tabs { css, open_tab }
-import ./samples { appraisal_after, plate_of, solved_round, stopped, tea_trophy }
+import ./samples { appraisal_after, plate_of, save_of, solved_round, stopped, tea_trophy }
+import ./steps { notches, notices, open_older_save, reopen_on, totals, unread_copy }
 
 // The JSON with each of its values in turn, at any depth, replaced by one that can't be read.
 fn damaged(text: Str) -> List<Text> {
@@ -28,9 +29,8 @@ test "damage to one part of a save loses that part, and no other" with test_tabs
   for damage in damaged(sound[part]) {
     var parts = copy sound
     parts[part] = damage
-    saved = `{"round":` + parts[0] + `,"is_helped":false,"trophies":[` + parts[1..].join(",") + `]}`
-    tab.store(:unsent, "progress", saved, is_heard: false)
-    tab.reload()
+    save = `{"round":` + parts[0] + `,"is_helped":false,"trophies":[` + parts[1..].join(",") + `]}`
+    reopen_on(tab, save)
     if part != 0 {
       expect tab.is_checked("Speed 30") and not tab.is_checked("Cross out for me")
     }
@@ -81,11 +81,11 @@ test "a cut or a changed character is told truly, and never lets a plate be won 
 }
 
 test "a saved appraisal is refused if it has a fourth burst, or a lamp that can't be dealt" {
-  saved = json.encode(Progress { round: appraisal_after([12, 14, 28]) })
-  expect open(saved).round == appraisal_after([12, 14, 28])
-  expect open(saved.replace("[12,14,28]", "[12,14,28,23]")).round is none
-  expect open(saved.replace("[12,14,28]", "[12,14,29]")).round is none
-  expect open(saved.replace("14,23,25,", "14,16,23,")).round is none
+  save = save_of(appraisal_after([12, 14, 28]))
+  expect open(save).round == appraisal_after([12, 14, 28])
+  expect open(save.replace("[12,14,28]", "[12,14,28,23]")).round is none
+  expect open(save.replace("[12,14,28]", "[12,14,29]")).round is none
+  expect open(save.replace("14,23,25,", "14,16,23,")).round is none
 }
 
 const save_before_appraisals = `{"round":{"puzzle":{"level":"charger","plate":{"speed":66,"bands":[`
@@ -98,17 +98,14 @@ const save_before_appraisals = `{"round":{"puzzle":{"level":"charger","plate":{"
   + `{"motif":"fish","count":4},{"motif":"swallow","count":7}],"ware":"delft"},"bursts":2}]}`
 
 test "a save from before appraisals loads whole, with an ordinary round" with test_tabs {
-  tab = open_tab("/")
-  tab.store(:local, "progress", save_before_appraisals, is_heard: false)
-  tab.reload()
-  expect tab.texts(css(".notches span")) == ["12", "15", "16", "18", "20", "24", "30", "36"]
+  tab = open_older_save(save_before_appraisals)
+  expect tab.texts(notches) == ["12", "15", "16", "18", "20", "24", "30", "36"]
   expect tab.texts(css(".notebook td button")) == ["30", "18"]
   expect tab.value("Count of tulips") == "2" and tab.name_of(css(".stars")) == "3 of 3 stars"
 
   tab.click("Fire a burst")
-  expect tab.stored(:unsent, "progress.unread") is none and tab.count(css(".damage")) == 0
-  tab.click("Cabinet")
-  expect tab.texts(css(".totals")) == ["2 plates, 5 stars, 0 seals"]
+  expect unread_copy(tab) is none and tab.count(notices) == 0
+  expect totals(tab) == "2 plates, 5 stars, 0 seals"
 }
 
 test "each other speed is about as likely as the rest in a respin" {

@@ -1,25 +1,20 @@
 // The same plate at a new speed, from the button to the cabinet.
-import json
 import test_tabs { BrowserTab, css, open_tab, wait }
 import ./plate { Plate }
-import ./progress { Progress }
 import ./samples {
-  answered, appraisal_after, fire_at, one_speed_appraisal, open_round, plate_of, round_on,
-  solved_round, stop_wheel, stopped, tea_appraisal_lamp, tea_plate,
+  answered, appraisal_after, one_speed_appraisal, plate_of, round_on, save_of, solved_round,
+  stopped, tea_appraisal_lamp, tea_plate,
+}
+import ./steps {
+  entries, fire_at, notches, open_round, possible, put_save, saved, stop_wheel, switches, totals,
 }
 import ./strobe { Speed }
 
 with test_tabs
 
 const respin = "Respin this plate"
-const entries = css(".notebook tr:has(.seen)")
-const possible = css(".chart .possible")
-const switches = css(".segmented [aria-pressed=true]")
+const kept = css(".shelves small")
 const no_respin = "This plate can't be respun, since its lamp suits it at no other speed."
-
-fn saved(tab: BrowserTab) -> Progress {
-  json.decode<Progress>(tab.stored(:unsent, "progress") else "")
-}
 
 fn secret(tab: BrowserTab) -> Plate {
   saved(tab).round?.puzzle.secret() else panic("there's no round")
@@ -30,13 +25,6 @@ fn counts(tab: BrowserTab, motifs: [Str] = ["tulips", "fish", "swallows"]) -> Li
 }
 
 fn name_true_speed(tab: BrowserTab) { tab.click("Speed {secret(tab).speed}") }
-
-fn totals(tab: BrowserTab) -> List<Text> {
-  tab.click("Cabinet")
-  shown = tab.texts(css(".totals, .shelves small"))
-  tab.click("Play")
-  shown
-}
 
 // The tea plate at 30 was stopped, and its respin drew this speed.
 fn open_respun_at(speed: Speed) -> BrowserTab {
@@ -55,7 +43,7 @@ test "a lost plate is respun with its true counts, and nothing else written down
   expect secret(tab).speed != 30 and Plate { ..secret(tab), speed: 30 } == painted
   expect tab.texts(switches) == ["Tea plate", "Ordinary"]
   expect tab.texts(css(".caption")) == ["Lamp off Too fast to see"]
-  expect tab.count(css(".notches span")) == 25 and tab.count(entries) == 0
+  expect tab.count(notches) == 25 and tab.count(entries) == 0
   expect counts(tab) == ["3", "4", "7"]
   expect tab.count(possible) == 40 and tab.count(css(".chart :checked")) == 0
   expect tab.is_disabled("Stop the wheel") and not tab.is_visible(respin)
@@ -68,7 +56,7 @@ test "each press draws its speed anew" {
   tab = open_round(ended)
   var speeds = Set<Speed>()
   for _ in 0..6 {
-    tab.store(:unsent, "progress", json.encode(Progress { round: ended }))
+    put_save(tab, save_of(ended))
     tab.click(respin)
     _ = speeds.add(secret(tab).speed)
   }
@@ -108,16 +96,16 @@ test "a respin leaves the cabinet alone, and winning it adds a plate with its ow
   tab = open_round(solved_round(2))
   stop_wheel(tab)
   tab.click(respin)
-  expect totals(tab) == ["1 plate, 3 stars, 0 seals", "30 turns a second, 2 bursts"]
+  expect totals(tab) == "1 plate, 3 stars, 0 seals"
+  expect tab.texts(kept) == ["30 turns a second, 2 bursts"]
 
+  tab.click("Play")
   for rate in 20..24 { fire_at(tab, rate) }
   name_true_speed(tab)
   stop_wheel(tab)
-  expect totals(tab) == [
-    "2 plates, 5 stars, 0 seals",
-    "{secret(tab).speed} turns a second, 4 bursts",
-    "30 turns a second, 2 bursts",
-  ]
+  expect totals(tab) == "2 plates, 5 stars, 0 seals"
+  expect tab.texts(kept)
+    == ["{secret(tab).speed} turns a second, 4 bursts", "30 turns a second, 2 bursts"]
 }
 
 test "a count that's changed can lose a respin, and a fresh plate has no counts" {
@@ -151,7 +139,7 @@ test "a respun appraisal has its lamp and three bursts, and its bands still have
   tab.click(respin)
   tab.reload()
   expect tab.texts(switches) == ["Tea plate", "Appraisal"] and counts(tab) == ["3", "4", "7"]
-  expect tab.texts(css(".notches span")) == tea_appraisal_lamp.map(rate => "{rate}")
+  expect tab.texts(notches) == tea_appraisal_lamp.map(rate => "{rate}")
   expect tab.texts(css(".brake strong, .unseen"))
     == ["3 bursts left", "The tulips, fish and swallows haven't shown."]
 
@@ -166,7 +154,8 @@ test "a respun appraisal that's proved earns a seal" {
   for rate in [25, 12] { fire_at(tab, rate) }
   tab.click("Speed 25")
   stop_wheel(tab)
-  expect totals(tab) == ["1 plate, 0 stars, 1 seal", "25 turns a second, 2 bursts"]
+  expect totals(tab) == "1 plate, 0 stars, 1 seal"
+  expect tab.texts(kept) == ["25 turns a second, 2 bursts"]
 }
 
 test "a plate whose lamp suits no other speed can't be respun, and the page says why" {

@@ -1,5 +1,6 @@
 import test_tabs { css, open_tab, wait }
-import ./samples { fire_at, open_round, open_tea_plate, solved_round, stop_wheel }
+import ./samples { solved_round }
+import ./steps { fire_at, open_round, open_tea_plate, stop_wheel }
 
 with test_tabs
 

@@ -1,7 +1,5 @@
-// Plates and steps for the other tests to use.
+// Plates, rounds and saves for the other tests to use.
 import json
-import math { tau }
-import test_tabs { BrowserTab, TestColor, css, open_tab, wait }
 import ./level { Level }
 import ./progress { Progress, Trophy }
 import ./plate { Band, Motif, Plate }
@@ -72,40 +70,6 @@ pub fn tea_trophy(speed: Speed) -> Trophy {
   Trophy { level: :tea, plate: plate_of(speed, [3, 4, 7]), bursts: 2 }
 }
 
-pub fn open_round(take round: Round, browser: Str = "tab") -> BrowserTab {
-  tab = open_tab("/", browser: browser)
-  tab.store(:unsent, "progress", json.encode(Progress { round }), is_heard: false)
-  tab.reload()
-  tab
+pub fn save_of(round: Round?, trophies: List<Trophy> = []) -> Text {
+  json.encode(Progress { round, trophies })
 }
-
-pub fn open_tea_plate() -> BrowserTab { open_round(tea_round()) }
-
-pub fn tune_to(tab: BrowserTab, rate: Rate) {
-  notch = tab.texts(css(".notches span")).find("{rate}") else panic("the dial has no such rate")
-  tab.type("Flash rate", "{notch}")
-}
-
-pub fn fire_at(tab: BrowserTab, rate: Rate) {
-  tune_to(tab, rate)
-  tab.click("Fire a burst")
-}
-
-pub fn stop_wheel(tab: BrowserTab) {
-  tab.set_frame_rate(4)
-  tab.click("Stop the wheel")
-  wait(3s)
-}
-
-// The plate's radius is 100 and the wheel's is 108. Places are in turns, clockwise from the top.
-pub fn colors_on_plate(tab: BrowserTab, radius: F64, places: [F64]) -> List<TestColor> {
-  half = tab.bounding_box(css("canvas")).width / 2.0
-  reach = half * radius / 108.0
-  places.map(place => {
-    angle = place * tau
-    tab.color_at(css("canvas"), half + reach * angle.sin(), half - reach * angle.cos())
-  })
-}
-
-// The bands share the plate evenly, from a radius of 16 out to 94.
-pub fn middle_of_band(band: Int, bands: Int) -> F64 { 16.0 + 78.0 * (F64(band) + 0.5) / F64(bands) }

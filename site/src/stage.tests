@@ -1,11 +1,7 @@
 // These read the canvas's pixels, to check that the picture itself is the evidence it should be.
-import json
 import test_tabs { BrowserTab, TestColor, css, wait }
-import ./progress { Progress }
-import ./samples {
-  colors_on_plate, fire_at, fired, open_round, open_tea_plate, round_of, solved_round, stop_wheel,
-  tea_round,
-}
+import ./samples { fired, round_of, save_of, solved_round, tea_round }
+import ./steps { colors_on_plate, fire_at, open_round, open_tea_plate, put_save, stop_wheel }
 
 with test_tabs
 
@@ -103,7 +99,7 @@ test "a burst that's cut short doesn't change which flash is held of the next pl
 
   // Another tab deals a plate and fires at it. After 45 steps of 10°, a fish is at 90°.
   round = fired(round_of(:tea, 37, [2, 3, 7]), [36])
-  tab.store(:unsent, "progress", json.encode(Progress { round }))
+  put_save(tab, save_of(round))
   expect tab.has_text(css(".caption"), "Last flash, held")
   expect paint_at(tab, [20, 90]) == ["bare", "solid"]
 }
