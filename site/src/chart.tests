@@ -1,6 +1,6 @@
 import test_tabs { BrowserTab, css }
-import ./samples { appraisal_after, counted, fired, round_of }
-import ./steps { fire_at, open_round, open_tea_plate, possible }
+import ./samples { appraisal_after, counted, fired, round_of, tea_round }
+import ./steps { fire_at, open_round, open_tea_plate, possible, tune_to }
 
 with test_tabs
 
@@ -13,6 +13,28 @@ fn open_with_fish_counted() -> BrowserTab {
   expect tab.count(possible) == 40
   tab.type("Count of fish", "4")
   tab
+}
+
+test "until a band is counted, the page says what to do next" {
+  tab = open_tea_plate()
+  expect tab.texts(css(".band-card p")) == ["not seen yet", "not seen yet", "not seen yet"]
+  expect tab.texts(css(".brake small")) == ["Name every count and the speed first."]
+  expect tab.texts(reasoning)
+    == ["Fire a burst and count a band. Speeds that don't fit will be crossed out."]
+
+  fire_at(tab, 24)
+  expect tab.texts(css(".band-card small")) == ["can't count", "count them all", "can't count"]
+  expect tab.texts(reasoning)
+    == ["Now count a band that you can see. If they're all a blur, try another rate."]
+}
+
+test "with the help off, the chart gives the rule to work by" {
+  tab = open_round(fired(tea_round(), [24]))
+  tab.click("Cross out for me")
+  expect tab.texts(reasoning) == [
+    "A band freezes when its count × the speed is a multiple of the flash rate. "
+      + "A crawl's pace is how far that is from the nearest multiple.",
+  ]
 }
 
 test "the chart crosses speeds out, and forecasts what the next burst would tell" {
@@ -31,6 +53,20 @@ test "the chart crosses speeds out, and forecasts what the next burst would tell
 
   fire_at(tab, 20)
   expect tab.texts(reasoning) == ["If your counts are right, only 30 fits."]
+}
+
+test "ten speeds are forecast" {
+  tab = open_tea_plate()
+  fire_at(tab, 16)
+  tab.type("Count of fish", "4")
+  tune_to(tab, 24)
+  expect tab.has_text(reasoning, "10 speeds fit. A burst at 24 would sort them into")
+  expect tab.texts(css(".group")) == ["22, 26, 34, 38, 46, 50, 58", "30, 42, 54"]
+}
+
+test "twenty speeds are too many to forecast" {
+  tab = open_round(counted(fired(tea_round(), [24]), [3]))
+  expect tab.texts(reasoning) == ["20 speeds fit. Count another band, or try another rate."]
 }
 
 test "the forecast uses the counts that were written down, even a wrong one" {

@@ -2,7 +2,7 @@
 import test_tabs { BrowserTab, css, open_blank_tab, open_tab }
 import ./samples { save_of, solved_round, tea_trophy }
 import ./steps {
-  fire_at, notices, open_older_save, open_save, put_save, reopen_on, stored_save, totals,
+  entries, fire_at, notices, open_older_save, open_save, put_save, reopen_on, stored_save, totals,
 }
 
 with test_tabs
@@ -105,6 +105,14 @@ test "a notice names the round and the plates together, and each damaged save ha
   expect tab.downloads().map(file => file.text()) == [first, second]
   tab.click(css(".damage:nth-child(1) button", text: "Dismiss"))
   expect tab.texts(notices) == [cabinet_lost]
+}
+
+test "a switch that can't be read costs nothing else, and is on again" {
+  save = save_of(solved_round(1), trophies: [tea_trophy(22), tea_trophy(23)])
+  tab = open_save(save.replace(`"is_helped":true`, `"is_helped":7`))
+  expect tab.texts(notices) == ["Your save was damaged, and part of it was left out."]
+  expect tab.texts(entries) == ["20 Doubled Frozen Doubled"] and tab.is_checked("Cross out for me")
+  expect totals(tab) == "2 plates, 6 stars, 0 seals"
 }
 
 test "an open tab keeps what it had, and one dismissal does for every tab" {

@@ -1,10 +1,13 @@
 import test_tabs { css, open_tab, wait }
-import ./samples { solved_round }
-import ./steps { fire_at, open_round, open_tea_plate, stop_wheel }
+import ./samples { answered, fired, round_of, solved_round }
+import ./steps { fire_at, notches, open_round, open_tea_plate, stop_wheel, totals }
+import ./strobe { Count }
 
 with test_tabs
 
 const marks = css(".marks li")
+const explanations = css(".bands:not(.marks) .seen")
+const lamp_is_free = "The lamp is free now. Turn its dial to see why each band looked as it did."
 
 test "a plate is solved from its first burst to the next level" {
   tab = open_tea_plate()
@@ -47,6 +50,43 @@ test "a wrong answer is marked part by part, and the lamp then explains it" {
     == ["30 turns a second You said 50", "3 tulips You said 6", "4 fish Right", "7 swallows Right"]
   tab.click("Watch 20 again")
   expect tab.is_visible("4 + 1/2 repeats a flash, half a repeat out")
+}
+
+test "for someone who prefers less motion, the verdict comes at once" {
+  set_time_limit(2m)
+
+  tab = open_round(solved_round(0))
+  tab.set_reduced_motion(true)
+  for rate in 20..=25 { fire_at(tab, rate) }
+  tab.click("Stop the wheel")
+  expect tab.texts(css("h2")) == ["Solved in 6 bursts"]
+  expect totals(tab) == "1 plate, 1 star, 0 seals"
+}
+
+test "a charger that's won has no level above it, and its debrief has every rate" {
+  counts: List<Count> = [2, 4, 9, 11, 13]
+  tab = open_round(answered(fired(round_of(:charger, 43, counts), [12, 20]), 43, counts))
+  stop_wheel(tab)
+  expect tab.texts(css("h2")) == ["Solved in 2 bursts"]
+  expect tab.texts(css(".desk > .row button:enabled")) == ["Spin another", "Respin this plate"]
+  expect tab.count(notches) == 25
+}
+
+test "once the free lamp is lit, each band is explained" {
+  tab = open_round(solved_round(2))
+  stop_wheel(tab)
+  expect tab.is_visible(lamp_is_free) and tab.count(explanations) == 0
+  tab.click("Watch 20 again")
+  expect tab.texts(explanations) == ["Doubled", "Frozen", "Doubled"]
+  expect not tab.is_visible(lamp_is_free) and tab.texts(css("h3")) == ["Debrief", "Notebook"]
+}
+
+test "beside a wrong speed, the explanations say that they're for the true one" {
+  tab = open_round(answered(solved_round(2), 42, [3, 4, 7]))
+  stop_wheel(tab)
+  tab.click("Watch 20 again")
+  expect tab.texts(explanations) == ["Doubled", "Frozen", "Doubled"]
+  expect tab.texts(css("h3")) == ["Debrief", "At the true speed", "Notebook"]
 }
 
 test "a reload while the wheel runs down doesn't take the answer back" {
