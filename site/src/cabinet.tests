@@ -1,7 +1,7 @@
 import test_tabs { css, open_tab }
 import ./progress { Progress }
 import ./samples { answered, appraisal_after, plate_of, save_of, solved_round, tea_plate }
-import ./steps { open_round, put_save, reopen_on, stop_wheel, stored_save, totals, unread_copy }
+import ./steps { open_round, put_save, reopen_on, stop_wheel, stored_save, totals }
 
 with test_tabs
 
@@ -56,26 +56,6 @@ test "the oldest of thirteen plates is on a second page" {
   expect tab.count(css(".shelves li")) == 12
   tab.click(css("nav button", text: "2"))
   expect tab.texts(css(".shelves li")) == ["Delft tea plate 20 turns a second, 1 burst"]
-}
-
-test "the cabinet outlives a saved round that can't be read" {
-  tab = open_round(solved_round(2))
-  stop_wheel(tab)
-  damaged = stored_save(tab).replace("[20,21]", "[20,37]")
-  put_save(tab, damaged)
-
-  // Either way, a new plate is saved over the damage.
-  if each(true, false) {
-    tab.click("Spin another")
-  } else {
-    tab.reload()
-    tab.click("Play")
-  }
-
-  tab.reload()
-  expect tab.is_visible("Fire a burst")
-  expect totals(tab) == "1 plate, 3 stars, 0 seals"
-  expect unread_copy(tab) == damaged
 }
 
 test "a cabinet that's erased from the browser doesn't come back" {

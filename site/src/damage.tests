@@ -1,11 +1,10 @@
-// What the player is told when some of a save can't be read.
-import test_tabs { BrowserTab, css, open_blank_tab, open_tab }
-import ./samples { save_of, solved_round, tea_trophy }
+// Damaged saves: what's rescued from them, and what the player is told.
+import test_tabs { css, open_tab }
+import ./samples { appraisal_after, plate_of, save_of, solved_round, stopped, tea_trophy }
 import ./steps {
-  entries, fire_at, notices, open_older_save, open_save, put_save, reopen_on, stored_save, totals,
+  entries, fire_at, notices, open_older_save, open_round, open_save, open_tea_plate, put_save,
+  reopen_on, stop_wheel, stored_save, totals, unread_copy,
 }
-
-with test_tabs
 
 const download = "Download the damaged save"
 const whole_save_lost = "Your save couldn't be read, so the whole save was left out."
@@ -22,7 +21,131 @@ fn without_speed(save: Str, speed: Int) -> Text {
   save.replace(`{"speed":` + "{speed}", `{"speed":"x"`)
 }
 
-test "a save that's cut short gets a notice on every screen, until that's dismissed" {
+test "nothing that's sound is left out" (is_helped: Bool, trophies: List<Trophy>, earlier: Text) {
+  damages: List<Damage> = [Damage { text: earlier, losses: [:round] }]
+  sound = Progress { round: each(none, some(solved_round(2))), is_helped, trophies, damages }
+  expect open(json.encode(sound)) == sound
+
+  text = `{"unknown":1,` + json.encode(sound)[1..]
+  expect open(text) == Progress { ..sound, damages: damages + [Damage { text, losses: [:part] }] }
+}
+
+test "a save that isn't a JSON object is left out whole" {
+  text = each("", "[]", "null", `{"round":{`)
+  expect open(text) == Progress { damages: [Damage { text, losses: [:save] }] }
+}
+
+test "a cut or a changed character is told truly, and never lets a plate be won twice" {
+  set_time_limit(2m)
+
+  won = Progress { round: stopped(solved_round(2)), trophies: [tea_trophy(22), tea_trophy(30)] }
+  sound = json.encode(won)
+  for at in 0..sound.size {
+    (before, after) = (sound[..at], sound[at + 1..])
+    for text in ["{before}", "{before}?{after}", "{before}{after}", "{before}9{after}"] {
+      var opened = open(text)
+      var missing = List<Loss>()
+      if opened.round is none { missing.push(:round) }
+      if opened.trophies.size == 1 { missing.push(:plates(1)) }
+      if opened.trophies.is_empty() { missing.push(:cabinet) }
+
+      told = opened.damages.flat_map(damage => damage.losses)
+      expect told == missing
+        or (told == [:part] and missing.is_empty())
+        or (told == [:save] and missing == [:round, :cabinet])
+
+      kept = opened.trophies.size
+      opened.stop_wheel()
+      expect opened.trophies.size == kept
+    }
+  }
+}
+
+test "a saved appraisal is refused if it has a fourth burst, or a lamp that can't be dealt" {
+  save = save_of(appraisal_after([12, 14, 28]))
+  expect open(save).round == appraisal_after([12, 14, 28])
+  expect open(save.replace("[12,14,28]", "[12,14,28,23]")).round is none
+  expect open(save.replace("[12,14,28]", "[12,14,29]")).round is none
+  expect open(save.replace("14,23,25,", "14,16,23,")).round is none
+}
+
+// The JSON with each of its values in turn, at any depth, replaced by one that can't be read.
+fn damaged(text: Str) -> List<Text> {
+  var versions = List<Text>()
+  for at, byte in text.bytes {
+    if byte == ':' { versions.push(text[..at] + `:"?","was"` + text[at..]) }
+  }
+
+  versions
+}
+
+test "damage to one part of a save loses that part, and no other" with test_tabs {
+  set_time_limit(4m)
+
+  sound: List<Text> = [
+    json.encode(solved_round(2)),
+    json.encode(Trophy { level: :saucer, plate: plate_of(17, [1, 4, 9]), bursts: 6 }),
+    json.encode(Trophy { level: :tea, plate: plate_of(22, [3, 4, 7]), bursts: 1 }),
+  ]
+  (part, kept) = each(
+    (0, "22 turns a second, 1 burst; 17 turns a second, 6 bursts"),
+    (1, "22 turns a second, 1 burst"),
+  )
+
+  tab = open_tab("/")
+  for version in damaged(sound[part]) {
+    var parts = copy sound
+    parts[part] = version
+    save = `{"round":` + parts[0] + `,"is_helped":false,"trophies":[` + parts[1..].join(",") + `]}`
+    reopen_on(tab, save)
+    if part != 0 {
+      expect tab.is_checked("Speed 30") and not tab.is_checked("Cross out for me")
+    }
+
+    tab.click("Cabinet")
+    expect tab.texts(css(".shelves small")).join("; ") == kept
+  }
+}
+
+test "the cabinet outlives a saved round that can't be read" with test_tabs {
+  tab = open_round(solved_round(2))
+  stop_wheel(tab)
+  spoiled = stored_save(tab).replace("[20,21]", "[20,37]")
+  put_save(tab, spoiled)
+
+  // Either way, a new plate is saved over the damage.
+  if each(true, false) {
+    tab.click("Spin another")
+  } else {
+    tab.reload()
+    tab.click("Play")
+  }
+
+  tab.reload()
+  expect tab.is_visible("Fire a burst")
+  expect totals(tab) == "1 plate, 3 stars, 0 seals"
+  expect unread_copy(tab) == spoiled
+}
+
+test "a saved plate that isn't fair is replaced" with test_tabs {
+  tab = open_tea_plate()
+  put_save(tab, stored_save(tab).replace(`"speed":30`, `"speed":130`))
+  expect tab.is_visible("Tulips")  // An open tab keeps the last plate that it could read.
+  tab.reload()
+  tab.click("Play")
+  expect tab.attribute("Saucer", "aria-pressed") == "true"
+}
+
+test "a saved plate with two bands of one count is replaced" with test_tabs {
+  tab = open_tea_plate()
+  put_save(tab, stored_save(tab).replace(`"count":3`, `"count":4`))
+  tab.reload()
+  tab.click("Play")
+  expect tab.attribute("Saucer", "aria-pressed") == "true"
+}
+
+test "a save that's cut short gets a notice on every screen, until that's dismissed"
+    with test_tabs {
   set_time_limit(2m)
 
   is_older = each(true, false)
@@ -42,7 +165,7 @@ test "a save that's cut short gets a notice on every screen, until that's dismis
   expect tab.texts(notices) == [] and tab.texts(css(".brake strong")) == ["1 burst"]
 }
 
-test "the notice says what was left out, even after an earlier one was dismissed" {
+test "the notice says what was left out, even after an earlier one was dismissed" with test_tabs {
   set_time_limit(2m)
 
   tab = open_tab("/")
@@ -61,7 +184,8 @@ test "the notice says what was left out, even after an earlier one was dismissed
   }
 }
 
-test "wherever a save is spoiled, and however the page meets it, the player is told and can have it" {
+test "wherever a save is spoiled, and however the page meets it, the player is told and can have it"
+    with test_tabs {
   set_time_limit(4m)
 
   sound = sound_save()
@@ -88,7 +212,8 @@ test "wherever a save is spoiled, and however the page meets it, the player is t
   }
 }
 
-test "a notice names the round and the plates together, and each damaged save has its own" {
+test "a notice names the round and the plates together, and each damaged save has its own"
+    with test_tabs {
   tab = open_tab("/")
   expect tab.texts(notices) == []
   first = without_speed(without_speed(without_speed(sound_save(), 22), 23), 30)
@@ -107,7 +232,7 @@ test "a notice names the round and the plates together, and each damaged save ha
   expect tab.texts(notices) == [cabinet_lost]
 }
 
-test "a switch that can't be read costs nothing else, and is on again" {
+test "a switch that can't be read costs nothing else, and is on again" with test_tabs {
   save = save_of(solved_round(1), trophies: [tea_trophy(22), tea_trophy(23)])
   tab = open_save(save.replace(`"is_helped":true`, `"is_helped":7`))
   expect tab.texts(notices) == ["Your save was damaged, and part of it was left out."]
@@ -115,7 +240,7 @@ test "a switch that can't be read costs nothing else, and is on again" {
   expect totals(tab) == "2 plates, 6 stars, 0 seals"
 }
 
-test "an open tab keeps what it had, and one dismissal does for every tab" {
+test "an open tab keeps what it had, and one dismissal does for every tab" with test_tabs {
   tab = open_save(sound_save())
   put_save(tab, cut_save())
   other = open_tab("/")
@@ -129,7 +254,8 @@ test "an open tab keeps what it had, and one dismissal does for every tab" {
   expect totals(other) == "2 plates, 6 stars, 0 seals"
 }
 
-test "when nothing can be saved, the damaged text stays where it is, and the notice comes back" {
+test "when nothing can be saved, the damaged text stays where it is, and the notice comes back"
+    with test_tabs {
   tab = open_save(cut_save())
   tab.set_storage_full(true)
   tab.click("Play")
@@ -141,7 +267,7 @@ test "when nothing can be saved, the damaged text stays where it is, and the not
   expect tab.texts(notices) == [whole_save_lost]
 }
 
-test "the download is exact, whatever the save had turned into" {
+test "the download is exact, whatever the save had turned into" with test_tabs {
   text = each("", "\u{feff}é\u{0}\r\n\"\\ 🍵 <b>")
   tab = open_save(text)
   tab.click("Play")

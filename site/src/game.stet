@@ -15,12 +15,11 @@ const storage_key = "progress"
 // The saved text, which is only kept up to date while the slot has none that it can read.
 var unread_text = saved_text()
 
-// This stands in until the slot has read a save. It isn't the slot's `from_text`, or an open tab
-// would deal over a round as soon as a newer version of the page had saved one that it can't read.
-live stand_in = @unread_text.map(progress.open) else Progress {}
+// This stands in until the slot has read a save.
+live stand_in = @unread_text.map(damage.open) else Progress {}
 
 // Only this area outlasts a killed browser.
-live saved = storage.slot(storage_key, @stand_in, from_text: progress.try_open, area: :unsent)
+live saved = storage.slot(storage_key, @stand_in, from_text: damage.try_open, area: :unsent)
 live other_tabs = storage.watch(storage_key, on.outside_change: catch_up())
 
 // An open tab goes on from the last save that it read, and its next move replaces the damaged one.

@@ -1,8 +1,7 @@
 import test_tabs { css, open_tab, wait }
 import ./samples { answered, appraisal_after, fired, round_of, tea_round }
 import ./steps {
-  entries, fire_at, notches, open_round, open_tea_plate, put_save, stop_wheel, stored_save,
-  switches, tune_to,
+  entries, fire_at, notches, open_round, open_tea_plate, stop_wheel, switches, tune_to,
 }
 
 with test_tabs
@@ -80,23 +79,6 @@ test "a plate that another tab deals isn't lit by this tab's burst" {
   other.click("New plate")
   other.click("Leave it")
   expect tab.name_of(css("canvas")) == spinning
-}
-
-test "a saved plate that isn't fair is replaced" {
-  tab = open_tea_plate()
-  put_save(tab, stored_save(tab).replace(`"speed":30`, `"speed":130`))
-  expect tab.is_visible("Tulips")  // An open tab keeps the last plate that it could read.
-  tab.reload()
-  tab.click("Play")
-  expect tab.attribute("Saucer", "aria-pressed") == "true"
-}
-
-test "a saved plate with two bands of one count is replaced" {
-  tab = open_tea_plate()
-  put_save(tab, stored_save(tab).replace(`"count":3`, `"count":4`))
-  tab.reload()
-  tab.click("Play")
-  expect tab.attribute("Saucer", "aria-pressed") == "true"
 }
 
 test "the game goes on when nothing can be saved" {

@@ -1,7 +1,7 @@
-// All that's kept between visits.
-import json { Json, RawJson }
+// All that's kept between visits, and the rules for changing it.
+import json { Json }
 import random
-import ./damage { Damage, Loss }
+import ./damage { Damage }
 import ./level { Level }
 import ./plate { Plate }
 import ./round { Round, stars_for }
@@ -27,80 +27,6 @@ pub data Progress {
 
 Trophy is Json
 Progress is Json
-
-const part_names: List<Text> = ["round", "is_helped", "trophies", "damages"]
-
-pub fn open(text: Str) -> Progress {
-  // A sound save opens as it is. Any other comes with a notice, which has its text.
-  claim match read_whole<Progress>(text) {
-    some(sound) => result == sound
-    none => result.tells_of(text)
-  }
-
-  read_whole<Progress>(text) else salvage(text)
-}
-
-// This gives none if the save has a value that can't be read.
-pub fn try_open(text: Str) -> Progress? {
-  claim if result is some(opened) { opened == open(text) }
-
-  if read_whole<Progress>(text) is some(sound) { return sound }
-  if json.try_decode<Progress>(text) is none { none } else { salvage(text) }
-}
-
-spec fn Progress.tells_of(self, text: Str) -> Bool {
-  @damages.last() is some(told) and told.text == text and not told.losses.is_empty()
-}
-
-// The parts of a save that can be read by themselves, so that one bad value doesn't cost the rest.
-fn salvage(text: Str) -> Progress {
-  claim result.tells_of(text)
-
-  parts = json.try_decode<Map<Text, RawJson>>(text)
-    else return Progress { damages: [Damage { text, losses: [:save] }] }
-
-  var kept = Progress {}, losses = List<Loss>()
-  kept.round = parts.get("round").map(round => salvage_round(round.text())) else none
-  if kept.round is none and was_saved(parts, "round", '{') { losses.push(:round) }
-
-  if read_part<List<RawJson>>(parts, "trophies") is some(trophies) {
-    kept.trophies = trophies.filter_map(trophy => json.try_decode<Trophy>(trophy.text()))
-    lost = trophies.size - kept.trophies.size
-    if lost > 0 { losses.push(:plates(lost)) }
-  } else if was_saved(parts, "trophies", '[') {
-    losses.push(:cabinet)
-  }
-
-  if read_part<Bool>(parts, "is_helped") is some(is_helped) { kept.is_helped = is_helped }
-  if read_part<List<Damage>>(parts, "damages") is some(damages) { kept.damages = damages }
-  if losses.is_empty() { losses.push(:part) }
-  kept.damages.push(Damage { text, losses })
-  kept
-}
-
-// A damaged round has to say whether it was stopped, or its plate could be won a second time.
-fn salvage_round(text: Str) -> Round? {
-  is_stopped = read_part<Bool>(try json.try_decode<Map<Text, RawJson>>(text), "is_stopped")
-  if is_stopped is none { read_whole<Round>(text) } else { json.try_decode<Round>(text) }
-}
-
-// A part that's missing was there all the same, if a value of its shape has a damaged name.
-fn was_saved(parts: Map<Text, RawJson>, name: Str, bracket: u8) -> Bool {
-  match parts.get(name) {
-    some(part) => part.text() != "null"
-    none =>
-      parts.any((found, part) => not part_names.has(found) and part.text().bytes.first() == bracket)
-  }
-}
-
-// Unlike `try_decode`, this doesn't skip a name that it doesn't know, which may be a damaged one.
-fn read_whole<T: Json + Owned>(text: Str) -> T? {
-  json.decode_strict<T>(text) catch _ { none }
-}
-
-fn read_part<T: Json + Owned>(parts: Map<Text, RawJson>, name: Str) -> T? {
-  json.try_decode<T>((try parts.get(name)).text())
-}
 
 // Makes a move that the player chose while looking at `seen`. Another tab may have played since.
 pub fn Progress.make_move(edit self, seen: Round?, move: pure fn(edit Progress)) {
