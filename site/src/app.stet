@@ -11,6 +11,7 @@ import ./play { Play }
 import ./progress { Progress }
 import ./puzzle { Puzzle }
 import ./round { Round }
+import ./saving
 import ./wheel
 
 const config = site.Config { base: "./" }
@@ -52,7 +53,7 @@ var screen = if game.current is none { Screen.lesson } else { Screen.play }
 // After a killed browser, that plate may only come back a moment after the page has opened.
 task resume_play {
   if game.current is not none { return }
-  await game.wait_for_recovery()
+  await saving.wait_for_recovery()
   if game.current is not none and @screen == :lesson { @screen = :play }
 }
 

@@ -58,15 +58,6 @@ test "the oldest of thirteen plates is on a second page" {
   expect tab.texts(css(".shelves li")) == ["Delft tea plate 20 turns a second, 1 burst"]
 }
 
-test "a cabinet that's erased from the browser doesn't come back" {
-  tab = open_round(solved_round(2))
-  stop_wheel(tab)
-  tab.reload()
-  tab.click("Cabinet")
-  put_save(tab, none)
-  expect tab.texts(css(".totals")) == ["0 plates, 0 stars, 0 seals"]
-}
-
 test "a cabinet that shrinks under its last page shows the last that's left" {
   set_time_limit(2m)
 

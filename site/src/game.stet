@@ -1,5 +1,4 @@
-// The game's state: the saved round, and what the lamp is doing in this tab.
-import storage
+// The player's moves, and what the lamp is doing in this tab.
 import ./damage { Damage }
 import ./frames
 import ./level { Level, all_rates }
@@ -7,35 +6,15 @@ import ./playback { last_flash_of_burst }
 import ./progress { Progress }
 import ./puzzle { Kind }
 import ./round { Round }
+import ./saving
 import ./strobe { Count, Rate, Speed }
 
 const braking_ms = 2400.0
-const storage_key = "progress"
 
-// The saved text, which is only kept up to date while the slot has none that it can read.
-var unread_text = saved_text()
-
-// This stands in until the slot has read a save.
-live stand_in = @unread_text.map(damage.open) else Progress {}
-
-// Only this area outlasts a killed browser.
-live saved = storage.slot(storage_key, @stand_in, from_text: damage.try_open, area: :unsent)
-live other_tabs = storage.watch(storage_key, on.outside_change: catch_up())
-
-// An open tab goes on from the last save that it read, and its next move replaces the damaged one.
-// If that write fails, the slot's own value has the notice.
-live passed_over: List<Damage> = match @unread_text {
-  some(text) if @saved.is_unreadable and @saved.found is not none and not @saved.has_failed => {
-    [Damage { text, losses: [:latest_save] }]
-  }
-  else => []
-}
-
-pub live damages = @saved.value.damages + @passed_over
-pub live current = @saved.value.round
-pub live is_helped = @saved.value.is_helped
-pub live trophies = @saved.value.trophies
-pub live seal_count = @saved.value.seal_count()
+pub live current = saving.latest.round
+pub live is_helped = saving.latest.is_helped
+pub live trophies = saving.latest.trophies
+pub live seal_count = saving.latest.seal_count()
 
 var wanted_rate: Rate = 24
 var watched_rate: Rate? = none
@@ -58,34 +37,14 @@ pub live shown_rate = if @bursts.any(rate => rate == @watched_rate) {
 
 live bursts: List<Rate> = @current?.bursts else []
 
-// Earlier versions of the page saved in :local. Their save moves over with the player's first move.
-fn saved_text() -> Text? {
-  Storage.get(:unsent, storage_key) else Storage.get(:local, storage_key)
-}
-
-fn catch_up() {
-  @saved.read_again()
-  if @saved.found is none or @saved.is_unreadable { @unread_text = saved_text() }
-}
-
-// Waits until whatever a killed browser took has been put back, which files have to wait for too.
-pub fn wait_for_recovery() {
-  _ = await Storage.get_file(storage_key)
-  catch_up()
-}
-
 fn nearest_rate(rates: [Rate], wanted: Rate) -> Rate {
   rates.min_by(rate => (rate - wanted).abs()) else panic("every lamp has a rate")
 }
 
-fn save(change: pure fn(edit Progress)) {
-  catch_up()
-  unsaved = copy @passed_over
-  if not unsaved.is_empty() { @saved.change(it => it.damages.extend(unsaved)) }
-  @saved.change(change)
+// The move is dropped if another tab has changed the round since the player saw it.
+fn save_move(seen: Round?, move: pure fn(edit Progress)) {
+  saving.save(it => it.make_move(seen, move))
 }
-
-fn save_move(seen: Round?, move: pure fn(edit Progress)) { save(it => it.make_move(seen, move)) }
 
 fn change_round(change: pure fn(edit Round)) {
   save_move(@current, it => {
@@ -126,9 +85,9 @@ pub fn name_count(band: Size, count: Count?) {
 
 pub fn name_speed(speed: Speed) { change_round(it => it.name_speed(speed)) }
 
-pub fn set_helped(wanted: Bool) { save(it => it.is_helped = wanted) }
+pub fn set_helped(wanted: Bool) { saving.save(it => it.is_helped = wanted) }
 
-pub fn dismiss(seen: Damage) { save(it => it.dismiss(seen)) }
+pub fn dismiss(seen: Damage) { saving.save(it => it.dismiss(seen)) }
 
 // The answer is made final first, since the plate can be read before it has quite stopped.
 pub action stop_wheel() {

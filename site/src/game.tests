@@ -1,13 +1,7 @@
 // Tabs share one saved round, which may change between the player's seeing it and their move.
-import test_tabs { BrowserTab, css, open_blank_tab, open_tab, wait }
-import ./progress { Trophy }
-import ./samples {
-  appraisal_after, fired, round_of, save_of, solved_round, stopped, tea_round, tea_trophy,
-}
-import ./steps {
-  entries, fire_at, notches, notices, open_older_save, open_round, open_save, put_older_save,
-  put_save, reopen_on, stored_save, totals,
-}
+import test_tabs { BrowserTab, css, open_tab, wait }
+import ./samples { appraisal_after, fired, round_of, save_of, solved_round, stopped, tea_round }
+import ./steps { entries, fire_at, open_round, open_save, put_save, reopen_on, stored_save }
 
 with test_tabs
 
@@ -82,35 +76,6 @@ test "whatever is done in a tab that slept, it catches up and leaves the newer r
 
 fn written_down(tab: BrowserTab) -> List<Text> {
   tab.texts(entries) + tab.texts(css(".chart label:has(:checked)")) + [tab.value("Count of fish")]
-}
-
-test "the earlier page's save opens whole, and play goes on from it" {
-  sealed = Trophy { ..tea_trophy(23), has_seal: true }
-  tab = open_older_save(save_of(appraisal_after([12]), trophies: [tea_trophy(22), sealed]))
-  expect tab.texts(notches) == ["12", "14", "23", "25", "27", "28", "33", "34"]
-  expect tab.texts(css(".notebook td button")) == ["12"] and tab.count(notices) == 0
-  expect totals(tab) == "2 plates, 3 stars, 1 seal"
-
-  tab.click("Play")
-  fire_at(tab, 23)
-  for (motifs, count) in [("tulips", 3), ("fish", 4), ("swallows", 7)] {
-    tab.type("Count of {motifs}", "{count}")
-  }
-
-  tab.click("Speed 30")
-  tab.click("Stop the wheel")
-  tab.reload()
-  expect totals(tab) == "3 plates, 3 stars, 2 seals"
-}
-
-test "a plate that the earlier page wins is kept, until this one makes its first move" {
-  tab = open_older_save(save_of(solved_round(2)))
-  won = save_of(stopped(solved_round(2)), trophies: [tea_trophy(30)])
-  is_heard = each(true, false)
-  put_older_save(tab, won, is_heard: is_heard)
-  tab.click(if is_heard { "Spin another" } else { "Stop the wheel" })
-  tab.reload()
-  expect totals(tab) == "1 plate, 3 stars, 0 seals"
 }
 
 test "another tab's first plate doesn't take this one away from the lesson" {

@@ -1,9 +1,10 @@
 // Says what was left out of each damaged save, until the player dismisses it.
 import ./game
+import ./saving
 import ./wording
 
 pub view DamageNotices() {
-  for i, damage in game.damages key i {
+  for i, damage in saving.notices key i {
     <div class="alert warning damage" role="alert">
       <p>{wording.losses(damage.losses)}</p>
       <div class="row">

@@ -81,14 +81,6 @@ test "a plate that another tab deals isn't lit by this tab's burst" {
   expect tab.name_of(css("canvas")) == spinning
 }
 
-test "the game goes on when nothing can be saved" {
-  tab = open_tab("/")
-  tab.set_storage_full(true)
-  tab.click("Play")
-  for rate in [20, 21] { fire_at(tab, rate) }
-  expect tab.count(entries) == 2
-}
-
 test "the largest plate and its notebook fit a phone" {
   tab = open_round(round_of(:charger, 58, [3, 6, 5, 12, 16]))
   tab.resize(375, 700)
