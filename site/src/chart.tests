@@ -142,6 +142,8 @@ test "counting a doubled band's ghosts is noticed when no speed fits" {
   tab.type("Count of swallows", "14")
   fire_at(tab, 24)
   expect tab.count(possible) == 0 and tab.has_text(reasoning, "a count is wrong")
+  expect tab.texts(css(".reasoning .danger"))
+    == ["No speed fits, so a count is wrong. Was a pale band doubled or tripled?"]
 }
 
 test "the help can be turned off, and stays off" {

@@ -91,7 +91,7 @@ pub proof fn only_true_speed_survives(round: Round, speed: Speed) {
   puzzle.only_one_answer_fits(round.puzzle, Plate { ..round.puzzle.secret(), speed })
 }
 
-spec fn look_alike(one: Speed, other: Speed, counts: [Count?], rate: Rate) -> Bool {
+pub spec fn look_alike(one: Speed, other: Speed, counts: [Count?], rate: Rate) -> Bool {
   every named in counts {
     if named is some(count) {
       strobe.motion(count, one, rate) == strobe.motion(count, other, rate)
@@ -140,59 +140,6 @@ pub fn lookalikes(speeds: [Speed], counts: [Count?], rate: Rate) -> List<List<Sp
 
 fn motions_of(counts: [Count?], speed: Speed, rate: Rate) -> List<Motion?> {
   counts.map(named => named.map(count => strobe.motion(count, speed, rate)))
-}
-
-pub type Advice =
-  | divide_speed
-  | check_counts
-  | keep_trying
-  | turn_dial
-  | count_again
-  | out_of_bursts
-
-spec fn can_freeze_all(rates: [Rate], speed: Speed) -> Bool {
-  any rate in rates {
-    every count: Count { strobe.look(count, speed, rate) == :frozen }
-  }
-}
-
-// How to see a band that has only been a blur, once the speed is known.
-pub fn advice_on_blur(round: Round, speed: Speed) -> Advice {
-  // The player is sent to find a rate just when they can fire one that would freeze any band at
-  // all.
-  claim (result == :divide_speed) == can_freeze_all(round.rates_left(), speed)
-  claim (result == :out_of_bursts) == round.rates_left().is_empty()
-
-  // If they've already fired such a rate, the blur shows that this isn't the speed.
-  claim if result is not :divide_speed | :out_of_bursts {
-    result
-      == if can_freeze_all(round.bursts, speed) { Advice.check_counts } else { Advice.keep_trying }
-  }
-
-  // A lone mark is the hardest band to freeze.
-  prove every rate: Rate {
-    (strobe.look(1, speed, rate) == :frozen) == (speed % rate == 0)
-  }
-
-  rates = round.rates_left()
-  if rates.is_empty() { return :out_of_bursts }
-  if rates.any(rate => speed % rate == 0) { return :divide_speed }
-  if round.bursts.any(rate => speed % rate == 0) { :check_counts } else { :keep_trying }
-}
-
-// What to do when the tuned rate wouldn't tell these speeds apart.
-pub fn advice_on_tie(rates_left: [Rate], speeds: [Speed], counts: [Count?]) -> Advice {
-  // The player is sent to the dial just when it has a rate left that would tell two of them apart.
-  spec would_work = any rate in rates_left {
-    any one in speeds {
-      any other in speeds { not look_alike(one, other, counts, rate) }
-    }
-  }
-
-  claim result == if would_work { Advice.turn_dial } else { Advice.count_again }
-
-  can_sort = rates_left.any(rate => lookalikes(speeds, counts, rate).size > 1)
-  if can_sort { :turn_dial } else { :count_again }
 }
 
 // The forecast comes true. Unless a count is wrong, the burst leaves just the group of speeds that
