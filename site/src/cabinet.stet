@@ -51,7 +51,7 @@ view Exhibit(trophy: Trophy) {
     <div class="shelf">
       <Wheel
         scene={scene.at_rest(trophy.plate)}
-        label={trophy.plate.bands.map(wording.band).join(", ")}
+        label={trophy.plate.bands.map(wording.counted_band).join(", ")}
       />
     </div>
     <strong>"{trophy.plate.ware.title} {trophy.level.title.lower_ascii()}"</strong>

@@ -9,6 +9,7 @@ import ./steps {
 const download = "Download the damaged save"
 const whole_save_lost = "Your save couldn't be read, so the whole save was left out."
 const plate_lost = "Your save was damaged, and 1 plate was left out."
+const plates_lost = "Your save was damaged, and 2 plates were left out."
 const round_lost = "Your save was damaged, and the round was left out."
 
 fn sound_save() -> Text {
@@ -172,6 +173,12 @@ test "the notice says what was left out, even after an earlier one was dismissed
   for (save, notice, has_round, kept) in [
     (without_speed(sound_save(), 22), plate_lost, true, "1 plate, 3 stars, 0 seals"),
     (without_speed(sound_save(), 22), plate_lost, true, "1 plate, 3 stars, 0 seals"),
+    (
+      without_speed(without_speed(sound_save(), 22), 23),
+      plates_lost,
+      true,
+      "0 plates, 0 stars, 0 seals",
+    ),
     (without_speed(sound_save(), 30), round_lost, false, "2 plates, 6 stars, 0 seals"),
   ] {
     reopen_on(tab, save)

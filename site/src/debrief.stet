@@ -19,7 +19,7 @@ pub view Debrief(round: Round, plate: Plate) {
       rate = hindsight.misleading_burst(plate, round.bursts, i, named) else continue
       <p>
         "The burst at {rate} {wording.past_tense(plate.sighting(i, rate).motion)} "
-        "the {wording.band(band)} to {named}."
+        "the {wording.counted_band(band)} to {named}."
       </p>
     }
   </section>
@@ -31,9 +31,9 @@ view Unsettled(round: Round, plate: Plate) {
   <p>
     "Your bursts didn't settle the plate. "
     {wording.rivals(settling.rivals(round.puzzle.level, plate, round.bursts))}
-    if not unseen.is_empty() { " The {wording.bands(unseen)} never showed." }
+    if not unseen.is_empty() { " The {wording.motif_names(unseen)} never showed." }
   </p>
   if round.is_appraisal() and hindsight.better_way(round, plate) is some(way) {
-    <p>"A better way: fire at " <strong>"{wording.bursts(way.kept, way.added)}."</strong></p>
+    <p>"A better way: fire at " <strong>"{wording.firing_order(way.kept, way.added)}."</strong></p>
   }
 }

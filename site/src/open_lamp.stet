@@ -20,7 +20,7 @@ pub data Lamp { mode: Mode = :resting, rate: Rate = 24 }
 pub fn lit_at(rate: Rate) -> Lamp { Lamp { mode: :strobed, rate } }
 
 fn describe(shown: Plate, rate: Rate) -> Text {
-  wording.burst(rate, shown.motifs(), band => shown.sighting(band, rate))
+  wording.picture_label(rate, shown.motifs(), band => shown.sighting(band, rate))
 }
 
 pub view OpenStage(shown: Plate, rates: List<Rate> = level.all_rates, edit lamp: Lamp) {
@@ -67,7 +67,7 @@ pub view Explanations(shown: Plate, lamp: Lamp) {
       <li>
         <MotifBadge motif={band.motif} ware={shown.ware} band={i}/>
         <div>
-          <strong>{wording.band(band)}</strong>
+          <strong>{wording.counted_band(band)}</strong>
           <small>
             "{wording.advance(band.count, shown.speed, lamp.rate)} a flash, {wording.cause(motion.look)}"
           </small>

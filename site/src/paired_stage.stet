@@ -53,7 +53,7 @@ view Differences(plate: Plate, other: Speed, rate: Rate) {
       <p class="gist">"At {rate} flashes a second, the two look alike."</p>
     } else {
       <p class="gist">
-        "At {rate} flashes a second, the {wording.bands(differing.map(band => band.motif))} differ."
+        "At {rate} flashes a second, the {wording.motif_names(differing.map(band => band.motif))} differ."
       </p>
       <p class="hint">{wording.motions(differing, plate.speed, rate)}</p>
       <p class="hint">{wording.motions(differing, other, rate)}</p>

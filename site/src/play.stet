@@ -135,7 +135,7 @@ view ProofNeeded(round: Round) {
       if unseen.is_empty() {
         "Every band has shown."
       } else {
-        "The {wording.bands(unseen)} haven't shown."
+        "The {wording.motif_names(unseen)} haven't shown."
       }
     </span>
   </p>

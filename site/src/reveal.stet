@@ -126,7 +126,7 @@ view Marks(round: Round, plate: Plate) {
     </Mark>
     for i, band in plate.bands key i {
       <Mark
-        truth={wording.band(band)}
+        truth={wording.counted_band(band)}
         named={round.counts[i]}
         is_right={round.counts[i] == band.count}
       >

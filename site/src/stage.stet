@@ -59,6 +59,10 @@ view Burst(round: Round, rate: Rate) {
   </p>
   <Wheel
     scene={evidence.picture(round, rate, game.flash).with_pins(round.counts)}
-    label={wording.burst(rate, round.puzzle.motifs(), band => evidence.sighting(round, band, rate))}
+    label={wording.picture_label(
+      rate,
+      round.puzzle.motifs(),
+      band => evidence.sighting(round, band, rate),
+    )}
   />
 }

@@ -1,12 +1,11 @@
 // The page's words for what the lamp shows.
-import ./damage { Loss }
 import ./plate { Band, Motif, Sighting }
 import ./strobe { Count, Look, Motion, Rate, Speed }
 
 const most_rivals_named = 10
 
 // This gives "7 swallows", or "1 moon".
-pub fn band(of: Band) -> Text {
+pub fn counted_band(of: Band) -> Text {
   of.count.with_noun(of.motif.name, of.motif.plural.lower_ascii())
 }
 
@@ -16,7 +15,9 @@ pub fn listed(items: [Text]) -> Text {
 }
 
 // This gives "tulips, fish and swallows".
-pub fn bands(motifs: [Motif]) -> Text { listed(motifs.map(motif => motif.plural.lower_ascii())) }
+pub fn motif_names(motifs: [Motif]) -> Text {
+  listed(motifs.map(motif => motif.plural.lower_ascii()))
+}
 
 pub fn rivals(speeds: [Speed]) -> Text {
   var names = speeds[..min(speeds.size, most_rivals_named)].map(speed => "{speed}")
@@ -29,7 +30,7 @@ pub fn rivals(speeds: [Speed]) -> Text {
 }
 
 // This gives "12, 14, then 23".
-pub fn bursts(first: [Rate], next: [Rate]) -> Text {
+pub fn firing_order(first: [Rate], next: [Rate]) -> Text {
   ending = listed(next.map(rate => "{rate}"))
   if first.is_empty() { ending } else { "{first.map(rate => "{rate}").join(", ")}, then {ending}" }
 }
@@ -102,12 +103,12 @@ pub fn pace_sum(of: Band, speed: Speed, rate: Rate) -> Text? {
     ("under", passing + pace)
   }
 
-  "{band(of)} × {speed} = {passing}, which is {pace} {side} {nearest / rate} × {rate}: "
+  "{counted_band(of)} × {speed} = {passing}, which is {pace} {side} {nearest / rate} × {rate}: "
     + "{motion.look.name}{at_pace(motion)}."
 }
 
 // All that the picture of a burst tells, for someone who can't see it.
-pub fn burst(rate: Rate, motifs: [Motif], sighting: fn(Size) -> Sighting?) -> Text {
+pub fn picture_label(rate: Rate, motifs: [Motif], sighting: fn(Size) -> Sighting?) -> Text {
   var text = "The plate at {rate} flashes a second."
   for i, motif in motifs {
     seen = sighting(i) else continue
@@ -123,26 +124,3 @@ expect advance(1, 20, 24) == "5/6 of a repeat"
 expect advance(7, 34, 24) == "9 + 11/12 repeats"
 expect rivals([1, 2, 3, 4, 5, 6, 7, 8, 9, 10]).ends_with("8, 9 and 10.")
 expect rivals([1, 2, 3, 4, 5, 6, 7, 8, 9, 10, 11]).ends_with("9, 10 and 1 more.")
-
-pub fn losses(lost: [Loss]) -> Text {
-  names = listed(lost.map(name_of_loss))
-  match lost {
-    [:save] => "Your save couldn't be read, so {names} was left out."
-    [:latest_save] => "Your save couldn't be read, so {names} was left out, "
-      + "and you're going on from the one before."
-    [:round] | [:plates(1)] | [:cabinet] | [:part] =>
-      "Your save was damaged, and {names} was left out."
-    else => "Your save was damaged, and {names} were left out."
-  }
-}
-
-fn name_of_loss(loss: Loss) -> Text {
-  match loss {
-    :save => "the whole save"
-    :latest_save => "its latest version"
-    :round => "the round"
-    :plates(count) => count.with_noun("plate", "plates")
-    :cabinet => "every plate"
-    :part => "part of it"
-  }
-}
