@@ -1,6 +1,6 @@
 // The first screen, which explains the trick on a plate whose speed and counts are known.
 import ./frames
-import ./open_lamp { Explanations, Lamp, OpenStage }
+import ./open_lamp { Explanations, OpenStage, Setting }
 import ./plate { Band, Plate }
 import ./strobe { Rate }
 import ./wording
@@ -24,14 +24,14 @@ table Experiment | rate: Rate | label: Str {
   movie          | 24         | "A movie camera"
 }
 
-var lamp = Lamp {
+var setting = Setting {
   mode: if frames.prefers_stillness() { :resting } else { :strobed },
   rate: Experiment.movie.rate,
 }
 
 pub view Lesson(on.play) {
   <div class="bench">
-    <OpenStage shown={sample} lamp={edit @lamp}/>
+    <OpenStage shown={sample} setting={edit @setting}/>
     <section class="desk lesson">
       <h2>"Why do wheels turn backward in movies?"</h2>
       <p>
@@ -41,13 +41,13 @@ pub view Lesson(on.play) {
         ". A band that moves a whole number of repeats in the dark seems not to have moved at all. "
         "One that falls just short seems to crawl backward."
       </p>
-      <Explanations shown={sample} lamp={@lamp}/>
+      <Explanations shown={sample} setting={@setting}/>
       <div class="experiments" role="group" aria-label="Things to try">
         for experiment in Experiment.all {
           <button
             class="small"
-            aria-pressed={@lamp == open_lamp.lit_at(experiment.rate)}
-            on.click={@lamp = open_lamp.lit_at(experiment.rate)}
+            aria-pressed={@setting == open_lamp.lit_at(experiment.rate)}
+            on.click={@setting = open_lamp.lit_at(experiment.rate)}
           >
             {experiment.label}
           </button>
@@ -65,7 +65,7 @@ pub view Lesson(on.play) {
 }
 
 view PaceLesson() {
-  sums = sample.bands.filter_map(band => wording.pace_sum(band, sample.speed, @lamp.rate))
+  sums = sample.bands.filter_map(band => wording.pace_sum(band, sample.speed, @setting.rate))
 
   <p>
     "A crawl's " <strong>"pace"</strong>
@@ -75,7 +75,7 @@ view PaceLesson() {
   <div class="sums hint">
     for sum in sums { <p>{sum}</p> }
     if sums.is_empty() {
-      <p>"No band crawls at {@lamp.rate}. Turn the dial to see a pace."</p>
+      <p>"No band crawls at {@setting.rate}. Turn the dial to see a pace."</p>
     }
   </div>
 }

@@ -15,44 +15,61 @@ pub table Mode | label: Str {
   strobed      | "Lamp on"
 }
 
-pub data Lamp { mode: Mode = :resting, rate: Rate = 24 }
+// Where the controls stand.
+pub data Setting { mode: Mode = :resting, rate: Rate = 24 }
 
-pub fn lit_at(rate: Rate) -> Lamp { Lamp { mode: :strobed, rate } }
+pub fn lit_at(rate: Rate) -> Setting { Setting { mode: :strobed, rate } }
 
 fn describe(shown: Plate, rate: Rate) -> Text {
   wording.picture_label(rate, shown.motifs(), band => shown.sighting(band, rate))
 }
 
-pub view OpenStage(shown: Plate, rates: List<Rate> = level.all_rates, edit lamp: Lamp) {
+pub view OpenStage(shown: Plate, rates: List<Rate> = level.all_rates, edit setting: Setting) {
+  <StageFrame rates={rates} setting={edit @setting}>
+    view wheels(flash) {
+      <OpenWheel shown={shown} setting={@setting} flash={flash}/>
+    }
+  </StageFrame>
+}
+
+// Counts the flashes for the wheels on it, and has the dial. Its children go below the dial, so
+// that it stays put while they change.
+pub view StageFrame(
+  rates: List<Rate>,
+  edit setting: Setting,
+  wheels: view(Flash),
+  children: view(),
+) {
   var flash: Flash = 0
 
   task spin {
-    run while @lamp.mode != :resting
+    run while @setting.mode != :resting
 
     await frames.play(next => @flash = next)
   }
 
   <div class="stage" id="stage">
-    <OpenWheel shown={shown} lamp={@lamp} flash={@flash}/>
-    <OpenDial rates={rates} lamp={edit @lamp}/>
+    wheels(@flash)
+    <OpenDial rates={rates} setting={edit @setting}/>
+    children()
   </div>
 }
 
-pub view OpenWheel(shown: Plate, lamp: Lamp, flash: Flash) {
-  live picture = match lamp.mode {
+pub view OpenWheel(shown: Plate, setting: Setting, flash: Flash) {
+  live picture = match setting.mode {
     :resting => (scene.at_rest(shown), "The plate at rest")
     :spinning => (scene.spinning(shown, F64(flash)), "The plate, spinning too fast to see")
-    :strobed => (scene.flashed(shown, lamp.rate, flash), describe(shown, lamp.rate))
+    :strobed => (scene.flashed(shown, setting.rate, flash), describe(shown, setting.rate))
   }
 
   <Wheel scene={@picture.0} label={@picture.1}/>
 }
 
-pub view OpenDial(rates: List<Rate>, edit lamp: Lamp) {
-  <Dial rates={rates} rate={@lamp.rate} on.tune={@lamp = lit_at(value)}>
+view OpenDial(rates: List<Rate>, edit setting: Setting) {
+  <Dial rates={rates} rate={@setting.rate} on.tune={@setting = lit_at(value)}>
     <div class="segmented" role="group" aria-label="The wheel">
       for choice in Mode.all {
-        <button aria-pressed={choice == @lamp.mode} on.click={@lamp.mode = choice}>
+        <button aria-pressed={choice == @setting.mode} on.click={@setting.mode = choice}>
           {choice.label}
         </button>
       }
@@ -60,19 +77,19 @@ pub view OpenDial(rates: List<Rate>, edit lamp: Lamp) {
   </Dial>
 }
 
-pub view Explanations(shown: Plate, lamp: Lamp) {
+pub view Explanations(shown: Plate, setting: Setting) {
   <ul class="bands" aria-label="The bands, from the center out">
     for i, band in shown.bands key i {
-      motion = shown.sighting(i, lamp.rate).motion
+      motion = shown.sighting(i, setting.rate).motion
       <li>
         <MotifBadge motif={band.motif} ware={shown.ware} band={i}/>
         <div>
           <strong>{wording.counted_band(band)}</strong>
           <small>
-            "{wording.advance(band.count, shown.speed, lamp.rate)} a flash, {wording.cause(motion.look)}"
+            "{wording.advance(band.count, shown.speed, setting.rate)} a flash, {wording.cause(motion.look)}"
           </small>
         </div>
-        if lamp.mode == :strobed { <LookBadge motion={motion}/> }
+        if setting.mode == :strobed { <LookBadge motion={motion}/> }
       </li>
     }
   </ul>

@@ -1,6 +1,5 @@
 // The plate at its true speed and at another, side by side under one lamp.
-import ./frames
-import ./open_lamp { Lamp, OpenDial, OpenWheel }
+import ./open_lamp { OpenWheel, Setting, StageFrame }
 import ./plate { Plate }
 import ./strobe { Flash, Rate, Speed }
 import ./wording
@@ -10,36 +9,25 @@ pub view PairedStage(
   other: Speed,
   other_title: Str,
   rates: List<Rate>,
-  edit lamp: Lamp,
+  edit setting: Setting,
 ) {
-  var flash: Flash = 0
+  live twin = Plate { ..plate, speed: other }
 
-  task spin {
-    run while @lamp.mode != :resting
-
-    await frames.play(next => @flash = next)
-  }
-
-  <div class="stage" id="stage">
-    <div class="pair">
-      <Labeled title="True speed" shown={plate} lamp={@lamp} flash={@flash}/>
-      <Labeled
-        title={other_title}
-        shown={Plate { ..plate, speed: other }}
-        lamp={@lamp}
-        flash={@flash}
-      />
-    </div>
-    // The words go below the dial, so that it stays put while they change.
-    <OpenDial rates={rates} lamp={edit @lamp}/>
-    <Differences plate={plate} other={other} rate={@lamp.rate}/>
-  </div>
+  <StageFrame rates={rates} setting={edit @setting}>
+    view wheels(flash) {
+      <div class="pair">
+        <Labeled title="True speed" shown={plate} setting={@setting} flash={flash}/>
+        <Labeled title={other_title} shown={@twin} setting={@setting} flash={flash}/>
+      </div>
+    }
+    <Differences plate={plate} other={other} rate={@setting.rate}/>
+  </StageFrame>
 }
 
-view Labeled(title: Str, shown: Plate, lamp: Lamp, flash: Flash) {
+view Labeled(title: Str, shown: Plate, setting: Setting, flash: Flash) {
   <figure>
     <figcaption>"{title}: " <strong>"{shown.speed}"</strong></figcaption>
-    <OpenWheel shown={shown} lamp={lamp} flash={flash}/>
+    <OpenWheel shown={shown} setting={setting} flash={flash}/>
   </figure>
 }
 

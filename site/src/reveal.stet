@@ -7,7 +7,7 @@ import ./game
 import ./hindsight
 import ./level { all_rates }
 import ./notebook { Notebook }
-import ./open_lamp { Explanations, Lamp, OpenStage }
+import ./open_lamp { Explanations, OpenStage, Setting }
 import ./paired_stage { PairedStage }
 import ./plate { Plate }
 import ./round { Round, stars_for }
@@ -25,17 +25,17 @@ pub view Braking(plate: Plate) {
   </div>
 }
 
-fn opening_lamp(round: Round, plate: Plate) -> Lamp {
+fn opening_setting(round: Round, plate: Plate) -> Setting {
   match hindsight.comparison(round, plate) {
-    some(compared) if frames.prefers_stillness() => Lamp { rate: compared.rate }
+    some(compared) if frames.prefers_stillness() => Setting { rate: compared.rate }
     some(compared) => open_lamp.lit_at(compared.rate)
-    none if round.is_appraisal() => Lamp { rate: round.puzzle.rates()[0] }
-    none => Lamp {}
+    none if round.is_appraisal() => Setting { rate: round.puzzle.rates()[0] }
+    none => Setting {}
   }
 }
 
 pub view Reveal(round: Round, plate: Plate) {
-  var lamp = opening_lamp(round, plate)
+  var setting = opening_setting(round, plate)
   live comparison = hindsight.comparison(round, plate)
   live rates = if round.is_appraisal() { round.puzzle.rates() } else { all_rates }
   live can_respin = round.can_respin()
@@ -47,10 +47,10 @@ pub view Reveal(round: Round, plate: Plate) {
         other={compared.speed}
         other_title={if round.speed == compared.speed { "Your answer" } else { "Rival" }}
         rates={@rates}
-        lamp={edit @lamp}
+        setting={edit @setting}
       />
     } else {
-      <OpenStage shown={plate} rates={@rates} lamp={edit @lamp}/>
+      <OpenStage shown={plate} rates={@rates} setting={edit @setting}/>
     }
     <div class="desk">
       <Verdict round={round}/>
@@ -75,9 +75,9 @@ pub view Reveal(round: Round, plate: Plate) {
       if not @can_respin {
         <p class="hint">"This plate can't be respun, since its lamp suits it at no other speed."</p>
       }
-      if @lamp.mode == :strobed {
+      if @setting.mode == :strobed {
         if @comparison is not none { <h3>"At the true speed"</h3> }
-        <Explanations shown={plate} lamp={@lamp}/>
+        <Explanations shown={plate} setting={@setting}/>
       } else {
         <p class="hint">
           "The lamp is free now. Turn its dial to see why each band looked as it did."
@@ -86,8 +86,8 @@ pub view Reveal(round: Round, plate: Plate) {
       if not round.bursts.is_empty() {
         <Notebook
           round={round}
-          showing={if @lamp.mode == :strobed { @lamp.rate } else { none }}
-          on.watch={@lamp = open_lamp.lit_at(value)}
+          showing={if @setting.mode == :strobed { @setting.rate } else { none }}
+          on.watch={@setting = open_lamp.lit_at(value)}
         />
       }
     </div>
