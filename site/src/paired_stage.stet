@@ -1,6 +1,7 @@
 // The plate at its true speed and at another, side by side under one lamp.
 import ./open_lamp { OpenWheel, Setting, StageFrame }
 import ./plate { Plate }
+import ./settling
 import ./strobe { Flash, Rate, Speed }
 import ./wording
 
@@ -32,17 +33,14 @@ view Labeled(title: Str, shown: Plate, setting: Setting, flash: Flash) {
 }
 
 view Differences(plate: Plate, other: Speed, rate: Rate) {
-  differing = plate.bands.filter(band => {
-    strobe.motion(band.count, plate.speed, rate) != strobe.motion(band.count, other, rate)
-  })
+  differing = settling.telling_bands(plate, other, rate)
+  motifs = wording.motif_names(differing.map(band => band.motif))
 
   <div class="pair differences" aria-live="polite">
     if differing.is_empty() {
       <p class="gist">"At {rate} flashes a second, the two look alike."</p>
     } else {
-      <p class="gist">
-        "At {rate} flashes a second, the {wording.motif_names(differing.map(band => band.motif))} differ."
-      </p>
+      <p class="gist">"At {rate} flashes a second, the {motifs} differ."</p>
       <p class="hint">{wording.motions(differing, plate.speed, rate)}</p>
       <p class="hint">{wording.motions(differing, other, rate)}</p>
     }

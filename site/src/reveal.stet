@@ -4,8 +4,8 @@ import ./badges { MotifBadge }
 import ./debrief { Debrief }
 import ./frames
 import ./game
-import ./hindsight
-import ./level { all_rates }
+import ./hindsight { Comparison }
+import ./level { Level, all_rates }
 import ./notebook { Notebook }
 import ./open_lamp { Explanations, OpenStage, Setting }
 import ./paired_stage { PairedStage }
@@ -25,64 +25,18 @@ pub view Braking(plate: Plate) {
   </div>
 }
 
-fn opening_setting(round: Round, plate: Plate) -> Setting {
-  match hindsight.comparison(round, plate) {
-    some(compared) if frames.prefers_stillness() => Setting { rate: compared.rate }
-    some(compared) => open_lamp.lit_at(compared.rate)
-    none if round.is_appraisal() => Setting { rate: round.puzzle.rates()[0] }
-    none => Setting {}
-  }
-}
-
 pub view Reveal(round: Round, plate: Plate) {
-  var setting = opening_setting(round, plate)
   live comparison = hindsight.comparison(round, plate)
-  live rates = if round.is_appraisal() { round.puzzle.rates() } else { all_rates }
-  live can_respin = round.can_respin()
+  var setting = opening_setting(round, @comparison)
 
   <div class="bench" class.comparing={@comparison is not none}>
-    if @comparison is some(compared) {
-      <PairedStage
-        plate={plate}
-        other={compared.speed}
-        other_title={if round.speed == compared.speed { "Your answer" } else { "Rival" }}
-        rates={@rates}
-        setting={edit @setting}
-      />
-    } else {
-      <OpenStage shown={plate} rates={@rates} setting={edit @setting}/>
-    }
+    <StoppedStage round={round} plate={plate} comparison={@comparison} setting={edit @setting}/>
     <div class="desk">
       <Verdict round={round}/>
       <Marks round={round} plate={plate}/>
       <Debrief round={round} plate={plate}/>
-      <div class="row">
-        <button
-          class="primary"
-          on.click={game.deal(round.puzzle.level, round.puzzle.kind(), replacing: copy round)}
-        >
-          "Spin another"
-        </button>
-        <button disabled={not @can_respin} on.click={game.respin(copy round)}>
-          "Respin this plate"
-        </button>
-        if round.is_won() and round.puzzle.level.next() is some(harder) {
-          <button on.click={game.deal(harder, round.puzzle.kind(), replacing: copy round)}>
-            "Move up to a {harder.title.lower_ascii()}"
-          </button>
-        }
-      </div>
-      if not @can_respin {
-        <p class="hint">"This plate can't be respun, since its lamp suits it at no other speed."</p>
-      }
-      if @setting.mode == :strobed {
-        if @comparison is not none { <h3>"At the true speed"</h3> }
-        <Explanations shown={plate} setting={@setting}/>
-      } else {
-        <p class="hint">
-          "The lamp is free now. Turn its dial to see why each band looked as it did."
-        </p>
-      }
+      <NextRound round={round}/>
+      <Commentary plate={plate} setting={@setting} is_paired={@comparison is not none}/>
       if not round.bursts.is_empty() {
         <Notebook
           round={round}
@@ -92,6 +46,59 @@ pub view Reveal(round: Round, plate: Plate) {
       }
     </div>
   </div>
+}
+
+fn opening_setting(round: Round, comparison: Comparison?) -> Setting {
+  match comparison {
+    some(compared) if frames.prefers_stillness() => Setting { rate: compared.rate }
+    some(compared) => open_lamp.lit_at(compared.rate)
+    none if round.is_appraisal() => Setting { rate: round.puzzle.rates()[0] }
+    none => Setting {}
+  }
+}
+
+view StoppedStage(round: Round, plate: Plate, comparison: Comparison?, edit setting: Setting) {
+  live rates = if round.is_appraisal() { round.puzzle.rates() } else { all_rates }
+
+  if comparison is some(compared) {
+    <PairedStage
+      plate={plate}
+      other={compared.speed}
+      other_title={if round.speed == compared.speed { "Your answer" } else { "Rival" }}
+      rates={@rates}
+      setting={edit @setting}
+    />
+  } else {
+    <OpenStage shown={plate} rates={@rates} setting={edit @setting}/>
+  }
+}
+
+view NextRound(round: Round) {
+  live can_respin = round.can_respin()
+
+  fn deal(level: Level) { game.deal(level, round.puzzle.kind(), replacing: copy round) }
+
+  <div class="row">
+    <button class="primary" on.click={deal(round.puzzle.level)}>"Spin another"</button>
+    <button disabled={not @can_respin} on.click={game.respin(copy round)}>
+      "Respin this plate"
+    </button>
+    if round.is_won() and round.puzzle.level.next() is some(harder) {
+      <button on.click={deal(harder)}>"Move up to a {harder.title.lower_ascii()}"</button>
+    }
+  </div>
+  if not @can_respin {
+    <p class="hint">"This plate can't be respun, since its lamp suits it at no other speed."</p>
+  }
+}
+
+view Commentary(plate: Plate, setting: Setting, is_paired: Bool) {
+  if setting.mode == :strobed {
+    if is_paired { <h3>"At the true speed"</h3> }
+    <Explanations shown={plate} setting={setting}/>
+  } else {
+    <p class="hint">"The lamp is free now. Turn its dial to see why each band looked as it did."</p>
+  }
 }
 
 view Verdict(round: Round) {

@@ -1,6 +1,6 @@
 // Whether some bursts prove a plate. This goes by its true counts, and not by the player's.
 import ./level { Level }
-import ./plate { Plate }
+import ./plate { Band, Plate }
 import ./strobe { Rate, Speed }
 
 // Another speed on the level, which would have given the same looks and paces in every burst.
@@ -23,6 +23,11 @@ pub fn tells_apart(plate: Plate, other: Speed, rate: Rate) -> Bool {
   plate.bands.any(band => {
     strobe.motion(band.count, other, rate) != strobe.motion(band.count, plate.speed, rate)
   })
+}
+
+// The bands that would each tell the two speeds apart, even alone on the plate.
+pub fn telling_bands(plate: Plate, other: Speed, rate: Rate) -> List<Band> {
+  plate.bands.filter(band => tells_apart(Plate { ..plate, bands: [band] }, other, rate))
 }
 
 // The slowest comes first.
