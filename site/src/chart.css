@@ -25,10 +25,12 @@ h3 small { font-family: var(--font-sans) }
 .reasoning { min-height: 1.6rem; line-height: 1.8 }
 .group { display: inline-block; padding: 0.1rem 0.45rem; border-radius: 1rem; background: #2b3a5e; color: var(--foreground); line-height: 1.2 }
 
+/* A phone is only this narrow in large type. */
 @media (width < 20rem) {
   .chart { grid-template-columns: repeat(5, minmax(0, 1fr)) }
 }
 
+/* From here, the desk's column in style.css is wide enough for twenty speeds in a row. */
 @media (width >= 75rem) {
   .chart.large { grid-template-columns: repeat(20, minmax(0, 1fr)); gap: 2px }
   .chart.large label { font-size: 0.78rem }

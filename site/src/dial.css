@@ -19,10 +19,13 @@ input { display: block; width: 100%; margin: 0.4rem 0 0 }
 .notches .tuned { color: var(--gilt); font-weight: 700 }
 .notches .tried::after { content: ""; visibility: visible; position: absolute; width: 0.25rem; height: 0.25rem; margin-top: 1.05rem; border-radius: 50%; background: var(--gilt) }
 
+/* These are the widths at which style.css's columns are too narrow to number all 25 rates: one
+   column on a phone, and two that only just fit. */
 @media (20rem <= width < 36rem), (56rem <= width < 68rem) {
   .crowded span:nth-child(even) { visibility: hidden }
 }
 
+/* A phone is only this narrow in large type. */
 @media (width < 20rem) {
   .crowded span:not(:nth-child(3n + 1)) { visibility: hidden }
 }

@@ -30,7 +30,7 @@ pub view Play() {
   }
 }
 
-// style.css shows one set of switches. Moving a single set by `order` would leave it between the
+// play.css shows one set of switches. Moving a single set by `order` would leave it between the
 // dial and the counts for a keyboard or a screen reader.
 view Investigation(round: Round) {
   <div class="bench">

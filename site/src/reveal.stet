@@ -129,7 +129,7 @@ view Marks(round: Round, plate: Plate) {
       named={round.speed}
       is_right={round.speed == plate.speed}
     >
-      <span class="motif gauge"><Icon name={icons.gauge}/></span>
+      <span class="gauge"><Icon name={icons.gauge}/></span>
     </Mark>
     for i, band in plate.bands key i {
       <Mark
