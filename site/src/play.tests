@@ -90,12 +90,6 @@ test "the largest plate and its notebook fit a phone" {
   expect not tab.bounding_box(css(".caption")).overlaps(tab.bounding_box(css("h1")))
 }
 
-test "the levels fit a small phone" {
-  tab = open_tea_plate()
-  tab.resize(320, 640)
-  expect not tab.overflows_horizontally(css("html"))
-}
-
 test "on a phone the counts come straight after the dial, and the switches still work" {
   set_time_limit(2m)
 

@@ -19,6 +19,7 @@ appraisal.puzzle.lamp = [12, 14, 23, 25, 27, 28, 33, 34];
 // Each has a save, the buttons that lead to it, and some words that it shows.
 const screens = {
   "the lesson": [{}, [], "Spin a mystery plate"],
+  "a fresh plate": [{ round: teaRound() }, [], "Fire a burst"],
   "a tea plate": [{ round: teaRound({ bursts: [24, 18, 13], counts: [3, 4, 7] }) }, [], "Watch again"],
   "a charger": [{ round: charger({ speed: 103 }) }, [], "Watch again"],
   "a long forecast": [{ round: undecided }, ["Slower flashes"], "Fire a burst"],
