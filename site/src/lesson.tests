@@ -1,4 +1,5 @@
 import test_tabs { css, open_blank_tab, open_tab }
+import ./clues { Clue }
 
 with test_tabs
 
@@ -53,4 +54,11 @@ test "the plate starts at rest for someone who prefers less motion" {
   tab.set_reduced_motion(true)
   tab.visit("/")
   expect tab.name_of(css("canvas")) == "The plate at rest"
+}
+
+test "the README's worked example leaves two speeds, and then the true one" {
+  fish_at =
+    [24, 17].map(rate => Clue { band: 1, count: 5, rate, seen: sample.sighting(1, rate).motion })
+  expect clues.possible_speeds(:tea, fish_at[..1]) == [34, 58]
+  expect clues.possible_speeds(:tea, fish_at[..]) == [34]
 }
